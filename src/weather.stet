@@ -1,0 +1,51 @@
+// Each year's weather, which depends only on the game's seed and never on what the player does.
+import random
+import ./layout { Height }
+import ./varieties { Day, Variety }
+
+pub type Percent = Int where 0 <= it <= 100
+pub type Degrees = Int where 1 <= it <= 9
+
+// One cold night in May, in degrees below freezing.
+pub data Frost { night: Day, degrees: Degrees }
+
+// Every game has one of these, early on. It's too late and too hard for any limb to escape.
+pub const black_frost = Frost { night: 19, degrees: 9 }
+
+pub data Weather {
+  frost: Frost? = none,
+  has_gale: Bool = false,     // It blows between September's picking and October's.
+  valley_set: Percent = 100,  // How much of the valley's blossom the bees get to.
+}
+
+pub fn of_year(seed: Int, year: Int) -> Weather {
+  var rng = random.stream(seed, year)
+  has_gale = rng.below(5) < 2
+  valley_set = rng.between(85, 100)
+  frost = if year == black_frost_year(seed) { some(black_frost) } else { common_frost(edit rng) }
+  Weather { frost, has_gale, valley_set }
+}
+
+fn black_frost_year(seed: Int) -> Int {
+  var rng = random.stream(seed, 0)
+  rng.between(3, 5)
+}
+
+fn common_frost(edit rng: random.Rng) -> Frost? {
+  if rng.below(3) == 0 { return none }
+  Frost { night: rng.between(1, 16), degrees: rng.between(2, 4) }
+}
+
+// The share of a limb's blossom that frost kills. Buds that haven't begun to open are safe.
+pub fn Weather.frost_loss(self, variety: Variety, height: Height) -> Percent {
+  claim if @frost == some(black_frost) { result == 100 }
+
+  frost = @frost else return 0
+  if frost.night < variety.opens { return 0 }
+  ((frost.degrees - height) * 25).clamp(0, 100)
+}
+
+// The share of a limb's apples that blow down if they're left for October.
+pub fn Weather.gale_loss(self, height: Height) -> Percent {
+  if @has_gale { 20 + 10 * height } else { 0 }
+}
