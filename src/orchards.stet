@@ -1,0 +1,114 @@
+// The twenty trees together, and the pollen that passes between them.
+import random
+import ./layout { Place, Plot, all_places, limbs_per_tree, tree_count }
+import ./market { Sale }
+import ./tallies { Tally }
+import ./trees { Limb, Tree }
+import ./varieties { Variety }
+import ./weather { Percent, Weather }
+
+// The bees pass over a limb that has fewer blossoms than this.
+pub const blossoms_for_bees = 10
+
+pub data Orchard { trees: [Tree; tree_count] }
+
+// Whoever planted it left the Bramleys in the top right corner with no pollen in reach.
+const planting: [[Variety; layout.columns]; layout.rows] = [
+  [:laxton, :laxton, :miller, :bramley, :bramley],
+  [:laxton, :laxton, :laxton, :bramley, :bramley],
+  [:bramley, :miller, :laxton, :bramley, :bramley],
+  [:laxton, :laxton, :miller, :miller, :laxton],
+]
+
+// The orchard as the player finds it, with every tree about to bloom in full.
+pub fn Orchard.new(seed: Int) -> Orchard {
+  var rng = random.new(seed), planted = [Tree(:laxton, 600); tree_count]
+  for plot in 0..tree_count {
+    variety = planting[layout.row_of(plot)][layout.column_of(plot)]
+    planted[plot] = Tree(variety, 30 * rng.between(17, 23))
+  }
+
+  Orchard { trees: planted }
+}
+
+pub fn Orchard.limb(self, place: Place) -> Limb { @trees[place.plot].limbs[place.level] }
+
+pub fn Orchard.total(self, measure: fn(Limb) -> Int) -> Int {
+  @trees.sum(tree => tree.limbs.sum(measure))
+}
+
+pub fn Orchard.sales(self) -> List<Sale> { all_places.filter_map(place => @limb(place).sale) }
+
+// Whether the bees visit a limb on that day in May.
+pub fn Orchard.is_in_bloom(self, place: Place, day: Int, sky: Weather) -> Bool {
+  limb = @limb(place)
+  has_frozen = sky.frost is some(frost) and frost.night <= day
+  loss = if has_frozen { sky.frost_loss(limb.variety, place.height()) } else { 0 }
+  limb.variety.blooms_on(day) and tallies.survivors(limb.tally.blossoms, loss) >= blossoms_for_bees
+}
+
+fn Orchard.gives_pollen(
+  self,
+  donor: Place,
+  plot: Plot,
+  variety: Variety,
+  day: Int,
+  sky: Weather,
+) -> Bool {
+  layout.is_in_reach(plot, donor.plot)
+    and variety.accepts(@limb(donor).variety)
+    and @is_in_bloom(donor, day, sky)
+}
+
+// On how many days of its bloom a variety would get pollen, if it grew on that tree.
+pub fn Orchard.pollen_days(self, plot: Plot, variety: Variety, sky: Weather) -> Int {
+  var days = 0
+  for day in variety.opens..variety.closes + 1 {
+    if all_places.any(donor => @gives_pollen(donor, plot, variety, day, sky)) { days += 1 }
+  }
+
+  days
+}
+
+pub fn Orchard.pollen_cover(self, plot: Plot, variety: Variety, sky: Weather) -> Percent {
+  @pollen_days(plot, variety, sky) * 100 / variety.bloom_days()
+}
+
+// The limbs that its pollen would come from.
+pub fn Orchard.donors(self, plot: Plot, variety: Variety, sky: Weather) -> List<Place> {
+  days = List.filled_by(variety.bloom_days(), index => variety.opens + index)
+  all_places.filter(donor => days.any(day => @gives_pollen(donor, plot, variety, day, sky)))
+}
+
+fn Orchard.limb_after_bloom(self, place: Place, sky: Weather) -> Limb {
+  limb = @limb(place)
+  frost_loss = sky.frost_loss(limb.variety, place.height())
+  cover = @pollen_cover(place.plot, limb.variety, sky)
+  Limb { ..limb, tally: Tally.after_bloom(limb.tally.blossoms, frost_loss, cover) }
+}
+
+pub fn Orchard.after_bloom(self, sky: Weather) -> Orchard {
+  var next = self
+  for plot in 0..tree_count {
+    for level in 0..limbs_per_tree {
+      next.trees[plot].limbs[level] = @limb_after_bloom(Place { plot, level }, sky)
+    }
+  }
+
+  next
+}
+
+pub fn Orchard.swell(edit self, spell: trees.Spell) {
+  for edit tree in @trees { tree.swell(spell) }
+}
+
+pub fn Orchard.drop_windfalls(edit self, sky: Weather) {
+  for place in all_places {
+    edit tally = @trees[place.plot].limbs[place.level].tally
+    tally.remove(tally.hanging * sky.gale_loss(place.height()) / 100, :windfall)
+  }
+}
+
+pub fn Orchard.pass_winter(edit self) {
+  for edit tree in @trees { tree = tree.next_spring() }
+}

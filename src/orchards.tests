@@ -1,0 +1,52 @@
+const kind = Weather {}
+
+fn all_of(variety: Variety) -> Orchard { Orchard { trees: [Tree(variety, 600); tree_count] } }
+
+fn Orchard.bearing_trees(self) -> Text {
+  bearing = all_places.filter(place => place.level == 0 and @trees[place.plot].hanging() > 0)
+  bearing.map(place => layout.plot_name(place.plot)).join(" ")
+}
+
+test "an orchard of one variety sets nothing" (variety: Variety) {
+  expect all_of(variety).after_bloom(kind).bearing_trees() == ""
+}
+
+test "one pollinator serves only the trees around it" {
+  var orchard = all_of(:bramley)
+  orchard.trees[4] = Tree(:miller, 600)
+  expect orchard.after_bloom(kind).bearing_trees() == "D1 D2 E2"
+  expect orchard.donors(3, :bramley, kind).map(donor => donor.label()) == ["E1.1", "E1.2", "E1.3"]
+}
+
+test "the set follows the days that two varieties share" {
+  (partner, cover) = each((Variety.grieve, 75), (Variety.miller, 12), (Variety.cox, 0))
+  expect all_of(partner).pollen_cover(0, :russet, kind) == cover
+}
+
+test "a frozen limb gives no more pollen" {
+  var orchard = all_of(:ashmead)
+  orchard.trees[19].limbs[0] = Tree(:miller, 600).limbs[0]
+  expect orchard.pollen_days(19, :ashmead, kind) == 3
+  expect orchard.pollen_days(19, :ashmead, Weather {
+    frost: weather.Frost { night: 12, degrees: 4 },
+  }) == 0
+}
+
+test "three of the old trees are barren for want of pollen" (seed: Int) {
+  expect Orchard(seed).after_bloom(kind).bearing_trees()
+    == "B1 C1 D1 A2 B2 C2 D2 A3 B3 C3 D3 E3 A4 B4 C4 D4 E4"
+}
+
+test "one black frost puts staggered trees in step" {
+  var orchard = Orchard(1).after_bloom(kind)
+  for edit tree in orchard.trees[10..] {
+    for edit limb in tree.limbs { limb.tally.remove(limb.tally.hanging, :thinned_early) }
+  }
+
+  orchard.pass_winter()
+  expect (orchard.trees[6].blossoms(), orchard.trees[16].blossoms()) == (72, 1800)
+
+  orchard = orchard.after_bloom(Weather { frost: weather.black_frost })
+  orchard.pass_winter()
+  expect orchard.trees.all(tree => tree.blossoms() == 1800)
+}
