@@ -1,0 +1,187 @@
+// The lease: the round of the year, the work that each month allows, and the money.
+import ./layout { Place, all_places }
+import ./market { Market, Sale }
+import ./orchards { Orchard }
+import ./tallies
+import ./varieties { Count, Variety }
+import ./weather { Weather }
+
+pub const lease_years = 12
+pub const good_year_kilos = 1300
+pub const good_years_to_restore = 5
+pub const starting_pence = 15_000
+pub const graft_pence = 3000
+pub const graft_hours = 5
+pub const apples_thinned_per_hour = 50
+
+// The months in which the player has something to decide. Pickers are hired, so take no hours.
+pub table Month | title: Str  | hours: Size {
+  march         | "March"     | 40
+  june          | "June"      | 80
+  august        | "August"    | 80
+  september     | "September" | 0
+  october       | "October"   | 0
+}
+
+// A job on one limb.
+pub type Job = graft(Variety) | thin(keep: Count) | pick
+
+pub table Refusal   | message: Str {
+  wrong_month       | "it's the wrong month for that"
+  no_hours          | "you don't have the hours left this month"
+  no_money          | "you can't afford it"
+  same_variety      | "that variety grows there already"
+  nothing_to_thin   | "there are no more apples there than that"
+  nothing_to_pick   | "there's nothing there to pick"
+  not_worth_picking | "the apples wouldn't pay for their picking"
+}
+
+pub fn Month.allows(self, job: Job) -> Bool {
+  match job {
+    :graft(_) => self is :march
+    :thin(_) => self is :june | :august
+    :pick => self is :september | :october
+  }
+}
+
+// One year in the harvest books: the orchard as it stood when picking ended, and what it met.
+pub data Page { year: Int, sky: Weather, market: Market, orchard: Orchard }
+
+pub fn Page.good_kilos(self) -> Int { @orchard.sales().sum(sale => sale.good_grams()) / 1000 }
+
+pub fn Page.is_good(self) -> Bool { @good_kilos() >= good_year_kilos }
+
+pub type Game {
+  pub readonly seed: Int,
+  pub readonly month: Month = :march,
+  pub readonly hours: Size = Month.march.hours,
+  pub readonly pence: Int = starting_pence,
+  pub readonly orchard: Orchard,
+  pub readonly market: Market = Market { valley_crop: 0 },  // In March, it's still last year's.
+  pub readonly pages: List<Page> = [],
+}
+  claim @pence >= 0
+
+pub fn Game.new(seed: Int) -> Game { Game { seed, orchard: Orchard(seed) } }
+
+pub fn Game.year(self) -> Int { @pages.size + 1 }
+
+pub fn Game.is_over(self) -> Bool { @pages.size >= lease_years }
+
+// This is private, since the player mustn't see a frost or a gale coming.
+fn Game.sky(self) -> Weather { weather.of_year(@seed, @year()) }
+
+// The weather that has happened so far this year.
+pub fn Game.sky_so_far(self) -> Weather {
+  match @month {
+    :march => Weather {}
+    :june | :august | :september => Weather { ..@sky(), has_gale: false }
+    :october => @sky()
+  }
+}
+
+// This year's page, as far as it has been written.
+pub fn Game.open_page(self) -> Page {
+  Page { year: @year(), sky: @sky_so_far(), market: @market, orchard: @orchard }
+}
+
+// What a limb's apples would fetch today.
+pub fn Game.offer(self, place: Place) -> Sale {
+  limb = @orchard.limb(place)
+  @market.offer(limb.variety, limb.tally.hanging, @orchard.trees[place.plot].apple_grams)
+}
+
+// What's to be made by picking every limb that pays.
+pub fn Game.profit_on_trees(self) -> Int { all_places.sum(place => max(@offer(place).profit(), 0)) }
+
+pub fn Game.work(edit self, place: Place, job: Job) {
+  if not @month.allows(job) { fail Refusal.wrong_month }
+
+  match job {
+    :graft(variety) => @graft(place, variety)
+    :thin(keep) => @thin(place, keep)
+    :pick => @pick(place)
+  }
+}
+
+fn Game.graft(edit self, place: Place, variety: Variety) {
+  if @orchard.limb(place).variety == variety { fail Refusal.same_variety }
+  if @hours < graft_hours { fail Refusal.no_hours }
+  if @pence < graft_pence { fail Refusal.no_money }
+
+  @hours -= graft_hours
+  @pence -= graft_pence
+  @orchard.trees[place.plot].graft(place.level, variety)
+}
+
+// If the month's hours run out partway, the limb is left with more than `keep`.
+fn Game.thin(edit self, place: Place, keep: Count) {
+  surplus = @orchard.limb(place).tally.hanging - keep
+  if surplus <= 0 { fail Refusal.nothing_to_thin }
+  if @hours == 0 { fail Refusal.no_hours }
+
+  hours = min(surplus.ceil_div(apples_thinned_per_hour), @hours)
+  apples = min(surplus, hours * apples_thinned_per_hour)
+  fate: tallies.Fate = if @month is :june { :thinned_early } else { :thinned_late }
+  @hours -= hours
+  @orchard.trees[place.plot].limbs[place.level].tally.remove(apples, fate)
+}
+
+fn Game.pick(edit self, place: Place) {
+  sale = @offer(place)
+  if sale.apples == 0 { fail Refusal.nothing_to_pick }
+  if sale.profit() <= 0 { fail Refusal.not_worth_picking }
+
+  @pence += sale.profit()
+  edit limb = @orchard.trees[place.plot].limbs[place.level]
+  limb.tally.remove(sale.apples, :picked)
+  limb.sale = sale
+}
+
+// Lets time pass until the next month in which there's something to decide.
+pub fn Game.advance(edit self) {
+  require not @is_over()
+
+  match @month {
+    :march => {
+      @orchard = @orchard.after_bloom(@sky())
+      @market = @market.next_year(@sky())
+      @month = :june
+    }
+    :june => {
+      @orchard.swell(:midsummer)
+      @month = :august
+    }
+    :august => {
+      @orchard.swell(:late_summer)
+      @month = :september
+    }
+    :september => {
+      @orchard.swell(:autumn)
+      @orchard.drop_windfalls(@sky())
+      @month = :october
+    }
+    :october => {
+      @pages.push(@open_page())
+      @orchard.pass_winter()
+      @month = :march
+    }
+  }
+
+  @hours = @month.hours
+}
+
+// How many good years in a row the pages end with.
+pub fn good_run(pages: [Page]) -> Int {
+  last_poor = pages.find_last_where(page => not page.is_good()) else return pages.size
+  pages.size - 1 - last_poor
+}
+
+// The year in which the orchard was restored. A poor year afterward doesn't undo that.
+pub fn Game.restored_in(self) -> Int? {
+  for year in 1..=@pages.size {
+    if good_run(@pages[..year]) >= good_years_to_restore { return year }
+  }
+
+  none
+}

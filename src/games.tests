@@ -1,0 +1,82 @@
+const b2_top = Place { plot: 6, level: 2 }
+const b2: List<Place> = all_places.filter(place => place.plot == 6)
+
+fn game_in(month: Month, seed: Int = 1) -> Game {
+  var game = Game(seed)
+  while game.month != month { game.advance() }
+  game
+}
+
+fn Game.finish_year(edit self) {
+  @advance()
+  while @month != :march { @advance() }
+}
+
+test "each job has its months" {
+  (month, job) =
+    each((Month.june, Job.graft(:cox)), (Month.september, Job.thin(0)), (Month.august, Job.pick))
+  var game = game_in(month)
+  expect game.work(b2_top, job) fails :wrong_month
+}
+
+test "the first year's money buys five grafts" {
+  var game = Game(1)
+  for place in all_places[..5] { game.work(place, :graft(:grieve)) }
+  expect (game.pence, game.hours) == (0, 15)
+  expect game.work(all_places[0], :graft(:grieve)) fails :same_variety
+  expect game.work(all_places[5], :graft(:grieve)) fails :no_money
+}
+
+test "March has the hours for eight grafts" {
+  var game = Game { ..Game(1), pence: 100_000 }
+  for place in all_places[..8] { game.work(place, :graft(:grieve)) }
+  expect game.work(all_places[8], :graft(:grieve)) fails :no_hours
+}
+
+test "thinning stops when the hours run out" {
+  var game = Game { ..game_in(:june), hours: 2 }
+  game.work(b2_top, :thin(0))
+  expect game.orchard.limb(b2_top).tally.thinned_early == 100
+  expect game.work(b2_top, :thin(0)) fails :no_hours
+}
+
+// B2's apple weight in September, and its blossoms next spring.
+fn after_thinning(month: Month?) -> (Int, Int) {
+  var game = game_in(month else :june)
+  if month is not none {
+    for place in b2 { game.work(place, :thin(200)) }
+  }
+
+  while game.month != :september { game.advance() }
+  grams = game.orchard.trees[6].apple_grams
+  game.finish_year()
+  (grams, game.orchard.trees[6].blossoms())
+}
+
+test "thinning in August helps the apples' size, but only June's helps the buds" {
+  (unthinned, late, early) = (after_thinning(none), after_thinning(:august), after_thinning(:june))
+  expect unthinned.0 < late.0 < early.0
+  expect unthinned.1 == 72 and late.1 == 72 and early.1 > 500
+}
+
+test "a limb is paid for once" {
+  var game = game_in(:june)
+  for place in b2 { game.work(place, :thin(200)) }
+  while game.month != :september { game.advance() }
+  profit = game.offer(b2_top).profit()
+  game.work(b2_top, :pick)
+  expect game.pence == 15_000 + profit
+  expect game.work(b2_top, :pick) fails :nothing_to_pick
+}
+
+test "the weather is hidden until it has happened" (seed: Int) {
+  expect Game(seed).open_page().sky == Weather {}
+  expect not game_in(:september, seed).open_page().sky.has_gale
+}
+
+test "the lease runs for twelve years" {
+  var game = Game(1)
+  while not game.is_over() { game.finish_year() }
+  expect game.pages.map(page => page.year) == [1, 2, 3, 4, 5, 6, 7, 8, 9, 10, 11, 12]
+  expect game.restored_in() is none
+}
