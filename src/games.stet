@@ -8,7 +8,7 @@ import ./weather { Weather }
 
 pub const lease_years = 12
 pub const good_year_kilos = 1300
-pub const good_years_to_restore = 5
+pub const good_years_to_restore = 4
 pub const starting_pence = 15_000
 pub const graft_pence = 3000
 pub const graft_hours = 5
@@ -16,7 +16,7 @@ pub const apples_thinned_per_hour = 50
 
 // The months in which the player has something to decide. Pickers are hired, so take no hours.
 pub table Month | title: Str  | hours: Size {
-  march         | "March"     | 40
+  march         | "March"     | 30
   june          | "June"      | 80
   august        | "August"    | 80
   september     | "September" | 0

@@ -22,15 +22,15 @@ test "each job has its months" {
 test "the first year's money buys five grafts" {
   var game = Game(1)
   for place in all_places[..5] { game.work(place, :graft(:grieve)) }
-  expect (game.pence, game.hours) == (0, 15)
+  expect (game.pence, game.hours) == (0, 5)
   expect game.work(all_places[0], :graft(:grieve)) fails :same_variety
   expect game.work(all_places[5], :graft(:grieve)) fails :no_money
 }
 
-test "March has the hours for eight grafts" {
+test "March has the hours for six grafts" {
   var game = Game { ..Game(1), pence: 100_000 }
-  for place in all_places[..8] { game.work(place, :graft(:grieve)) }
-  expect game.work(all_places[8], :graft(:grieve)) fails :no_hours
+  for place in all_places[..6] { game.work(place, :graft(:grieve)) }
+  expect game.work(all_places[6], :graft(:grieve)) fails :no_hours
 }
 
 test "thinning stops when the hours run out" {

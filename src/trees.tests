@@ -38,7 +38,7 @@ test "thinning late leaves the swing as it was" (variety: Variety) {
 }
 
 test "a steady variety settles by itself" {
-  expect loads(:grieve, none) == [200, 90, 150, 118, 136, 126]
+  expect loads(:grieve, none) == [220, 59, 178, 90, 154, 107]
 }
 
 test "a graft takes two years to grow, and keeps its variety" {
@@ -49,14 +49,14 @@ test "a graft takes two years to grow, and keeps its variety" {
     tree = tree.next_spring()
   }
 
-  expect buds == [0, 200, 400]
+  expect buds == [0, 240, 480]
   expect tree.limbs.map(limb => limb.variety) == [:bramley, :bramley, :russet]
 }
 
 test "a glut on the old limbs costs a graft its buds" {
   var tree = laden(:laxton)
   tree.graft(2, :cox)
-  expect tree.next_buds(2) == 23
+  expect tree.next_buds(2) == 10
 }
 
 test "stripping one limb fattens the apples on the others" {

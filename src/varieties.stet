@@ -12,14 +12,14 @@ pub type Count = Int where 0 <= it <= 600
 // kilo of table fruit in a middling year.
 pub table Variety | title: Str | opens: Day | closes: Day | full_buds: Count | spent_at: Int
     | pence: Int {
-  russet  | "Russet"  | 1  | 8  | 400 | 320 | 130
-  grieve  | "Grieve"  | 3  | 16 | 400 | 360 | 70
+  russet  | "Russet"  | 1  | 8  | 480 | 250 | 130
+  grieve  | "Grieve"  | 3  | 16 | 440 | 300 | 70
   miller  | "Miller"  | 8  | 17 | 600 | 170 | 50
-  cox     | "Cox"     | 9  | 14 | 460 | 220 | 150
+  cox     | "Cox"     | 9  | 14 | 520 | 200 | 150
   bramley | "Bramley" | 10 | 17 | 600 | 180 | 55
   laxton  | "Laxton"  | 10 | 19 | 600 | 170 | 60
-  ashmead | "Ashmead" | 15 | 24 | 380 | 300 | 110
-  pendu   | "Pendu"   | 19 | 25 | 380 | 360 | 90
+  ashmead | "Ashmead" | 15 | 24 | 480 | 230 | 110
+  pendu   | "Pendu"   | 19 | 25 | 460 | 260 | 90
 }
 
 // The letter that stands for it on the map.

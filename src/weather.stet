@@ -32,7 +32,7 @@ fn black_frost_year(seed: Int) -> Int {
 }
 
 fn common_frost(edit rng: random.Rng) -> Frost? {
-  if rng.below(3) == 0 { return none }
+  if rng.below(2) == 0 { return none }
   Frost { night: rng.between(1, 16), degrees: rng.between(2, 4) }
 }
 

@@ -1,0 +1,63 @@
+// Simple players, who check that the game rewards what it's meant to teach.
+import ./games { Game, Month }
+import ./layout { all_places }
+import ./varieties { Variety }
+
+data Player { grafts: Bool = false, thins_in: List<Month> = [] }
+
+// Early bloomers go up the slope, and late ones in the hollow. A row lists a tree's limbs.
+const grafting_plan: [[Variety; 3]; 4] = [
+  [:grieve, :cox, :russet],
+  [:ashmead, :grieve, :cox],
+  [:pendu, :ashmead, :grieve],
+  [:pendu, :ashmead, :ashmead],
+]
+
+fn Player.play(self, seed: Int) -> Game {
+  var game = Game(seed)
+  while not game.is_over() {
+    // These players try every limb, and let the game refuse what can't be done.
+    if @grafts {
+      for place in all_places.sorted_by(each => -each.level) {
+        game.work(place, :graft(grafting_plan[layout.row_of(place.plot)][place.level])) catch _ {}
+      }
+    }
+
+    for place in all_places {
+      if @thins_in.has(game.month) {
+        game.work(place, :thin(game.orchard.trees[place.plot].comfortable_share())) catch _ {}
+      }
+
+      game.work(place, :pick) catch _ {}
+    }
+
+    game.advance()
+  }
+
+  game
+}
+
+const thorough = Player { grafts: true, thins_in: [:june, :august] }
+
+fn Player.wins_in_twenty(self) -> Int {
+  List.filled_by(20, seed => @play(seed)).count(game => game.restored_in() is not none)
+}
+
+test "grafting and thinning together usually restore the orchard" {
+  expect thorough.wins_in_twenty() >= 12
+}
+
+test "neither grafting nor thinning is likely to do it alone" {
+  player = each(Player { grafts: true }, Player { thins_in: [:june, :august] })
+  expect player.wins_in_twenty() <= 3
+}
+
+test "neglect and late thinning never do" {
+  expect each(Player {}, Player { thins_in: [:august] }).wins_in_twenty() == 0
+}
+
+test "better care earns more" {
+  seed = each(1..4)
+  players = [Player {}, Player { thins_in: [:august] }, Player { thins_in: [:june] }, thorough]
+  expect players.map(player => player.play(seed).pence).is_sorted()
+}
