@@ -1,0 +1,101 @@
+// Reads a line that the player typed.
+import printf
+import ./games { Month }
+import ./layout { Place, all_places }
+import ./orchards { Orchard }
+import ./varieties { Count, Variety }
+
+// What to do to each chosen limb. Without `keep`, thinning aims at a comfortable load.
+pub type Order = graft(Variety) | thin(keep: Count?) | pick
+
+pub type Command = work(List<Place>, Order) | next(until: Month?) | undo | quit | show(Screen)
+
+pub type Screen = help | map
+
+// Why a line makes no sense, in words for the player.
+pub data Misread { message: Text }
+
+// The orchard is needed to find the limbs that a variety's name stands for.
+pub fn parse(line: Str, orchard: Orchard) -> Command {
+  lowered = line.lower_ascii().replace(",", " ")
+  words = lowered.words().list()
+  verb = words.first() else fail Misread { message: "Type help for the commands." }
+  rest = words[1..]
+  match verb {
+    "graft" => parse_graft(rest, orchard)
+    "thin" => parse_thin(rest, orchard)
+    "pick" => :work(parse_limbs(rest, orchard), :pick)
+    "next" | "n" => parse_next(rest)
+    "undo" => alone(words, :undo)
+    "quit" | "exit" => alone(words, :quit)
+    "help" | "?" => :show(:help)
+    "map" => alone(words, :show(:map))
+    else => fail Misread { message: "There's no command {quoted(verb)}. Type help for a list." }
+  }
+}
+
+fn alone(words: [Str], take command: Command) -> Command {
+  if words.size > 1 { fail Misread { message: "Type {words[0]} by itself." } }
+  command
+}
+
+fn parse_graft(words: [Str], orchard: Orchard) -> Command {
+  if words.size < 2 {
+    fail Misread { message: "Say where and what, as in: graft B2.3 cox" }
+  }
+
+  variety = parse_variety(words[words.size - 1])
+  :work(parse_limbs(words[..words.size - 1], orchard), :graft(variety))
+}
+
+fn parse_thin(words: [Str], orchard: Orchard) -> Command {
+  at = words.find("to") else return :work(parse_limbs(words, orchard), :thin(none))
+  if words[at + 1..] is [word]
+      and word.to_int() is some(number)
+      and Count.of(number) is some(keep) {
+    return :work(parse_limbs(words[..at], orchard), :thin(keep))
+  }
+
+  fail Misread { message: "Leave from 0 to 600 apples on each limb, as in: thin B2 to 150" }
+}
+
+fn parse_next(words: [Str]) -> Command {
+  if words.is_empty() { return :next(none) }
+  if words is [word] and Month.from_name(word) is some(month) { return :next(month) }
+  fail Misread { message: "You can wait for March, June, August, September or October." }
+}
+
+fn parse_variety(word: Str) -> Variety {
+  if Variety.from_name(word) is some(variety) { return variety }
+  names = Variety.all.map(variety => variety.title).join(", ")
+  fail Misread { message: "{quoted(word)} isn't a variety. End with one of {names}." }
+}
+
+// The limbs that any of the words names, once each, in the order that they were asked for.
+fn parse_limbs(words: [Str], orchard: Orchard) -> List<Place> {
+  if words.is_empty() {
+    fail Misread { message: "Say which limbs, such as B2, B2.3 or all." }
+  }
+
+  var chosen = List<Place>()
+  for word in words {
+    named = all_places.filter(place => is_name_for(word, place, orchard.limb(place).variety))
+    if named.is_empty() {
+      fail Misread { message: "No limb here goes by {quoted(word)}. They run from A1.1 to E4.3." }
+    }
+
+    for place in named { _ = chosen.push_unique(place) }
+  }
+
+  chosen
+}
+
+// Any part of a label can be left out: b2.3 is also in b2, b, 2, b.3, 2.3 and .3.
+fn is_name_for(word: Str, place: Place, variety: Variety) -> Bool {
+  if word == "all" or word == variety.name { return true }
+  label = place.label().lower_ascii()
+  word.trim_prefix(label[..1]).trim_prefix(label[1..2]).trim_prefix(label[2..]).is_empty()
+}
+
+// A stray arrow key puts control codes in a word, and they mustn't go back to the terminal.
+fn quoted(word: Str) -> Text { "\"{printf.replace_control_chars(word)}\"" }

@@ -1,0 +1,50 @@
+fn typed(line: Str) -> Command { parse(line, Orchard(1)) }
+
+fn labels(names: Str) -> Text {
+  parse_limbs(names.words().list(), Orchard(1)).map(place => place.label()).join(" ")
+}
+
+const b2_top = Place { plot: 6, level: 2 }
+
+expect typed("  Graft B2.3 COX ") == :work([b2_top], :graft(:cox))
+expect typed("thin b2.3") == :work([b2_top], :thin(none))
+expect typed("thin b2.3, b2.3 to 0") == :work([b2_top], :thin(0))
+expect typed("next") == :next(none) and typed("n October") == :next(:october)
+
+test "limbs are named by tree, row, column, level or variety" {
+  expect labels("c4.2 b2") == "C4.2 B2.1 B2.2 B2.3"
+  expect labels("1.3") == "A1.3 B1.3 C1.3 D1.3 E1.3"
+  expect labels("e.1") == "E1.1 E2.1 E3.1 E4.1"
+  expect ["all", "2", "b", ".3", "miller"].map(word => labels(word).words().count())
+    == [60, 15, 12, 20, 12]
+}
+
+test "a line that's partly wrong is refused whole" {
+  line = each(
+    ",",
+    "prune b2",
+    "quit now",
+    "next may",
+    "graft cox",
+    "graft b2 pear",
+    "pick",
+    "pick cox",
+    "pick b2 f1",
+    "pick b5",
+    "pick b2.",
+    "pick b2.4",
+    "pick b23",
+    "pick é",
+    "thin to 5",
+    "thin b2 to",
+    "thin b2 to -1",
+    "thin b2 to 601",
+    "thin b2 to 99999999999999999999",
+    "thin b2 to 5 b3",
+  )
+  expect typed(line) fails Misread { .. }
+}
+
+test "any line is either read or refused with a reason" (line: Text) {
+  _ = typed(line) catch misread { expect not misread.message.is_empty() }
+}
