@@ -1,0 +1,103 @@
+// What the player is told at the start of the game, of each month, and at the end.
+import ./games { Game, good_year_kilos, good_years_to_restore }
+import ./screens
+import ./weather
+import ./wording { counted, paragraph, pounds }
+
+pub fn welcome(seed: Int) -> Text {
+  story = "You have leased twenty old apple trees, on a slope from a windy ridge (row 1) down to a "
+    + "frosty hollow (row 4). They bear far too much one year, and almost nothing the next. To "
+    + "restore the orchard, pick {good_year_kilos.with_commas()} kg of apples big enough to eat, "
+    + "{good_years_to_restore} years running. Type help for the commands."
+  "THE GRAFTED ORCHARD (seed {seed})\n\n{paragraph(story)}"
+}
+
+pub fn of_month(game: Game) -> Text {
+  if game.is_over() { return ending(game) }
+  [screens.status(game), paragraph(events(game)), screens.map(game), paragraph(advice(game))].join(
+    "\n\n"
+  )
+}
+
+fn events(game: Game) -> Text {
+  match game.month {
+    :march => last_harvest(game)
+    :june => "{frost(game)} {pollination(game)} {prices(game)}"
+    :august => "The trees have formed next year's buds, and nothing will add to them now."
+    :september => "The pickers are here. {worth(game)}"
+    :october => "{gale(game)} {worth(game)}"
+  }
+}
+
+fn advice(game: Game) -> Text {
+  match game.month {
+    :march => "A graft takes {pounds(games.graft_pence)} and {games.graft_hours} hours. "
+      + "Try: graft E1.3 grieve, or next."
+    _ if game.orchard.total(limb => limb.tally.hanging) == 0 =>
+      "The trees are bare. Try: next march."
+    :june => "Thin now, for bigger apples and for buds next year. Try: thin B2, thin all, or next."
+    :august => "Thinning now only helps the apples' size. Try: thin B2, thin all, or next."
+    :september => "Apples left until October grow heavier, but risk a gale, most of all on the "
+      + "ridge. Try: pick 1, pick all, or next."
+    :october => "What you leave now is lost. Try: pick all, and then next."
+  }
+}
+
+fn last_harvest(game: Game) -> Text {
+  page =
+    game.pages.last() else return "Frost took last year's crop, and every tree is thick with buds."
+  run = games.good_run(game.pages)
+  verdict = if game.restored_in() == page.year {
+    "That's {run} good years running. THE ORCHARD IS RESTORED!"
+  } else if run > 0 {
+    "That's {counted(run, "good year")} running."
+  } else {
+    "A good year takes {good_year_kilos.with_commas()} kg."
+  }
+
+  "Year {page.year} gave {page.good_kilos().with_commas()} kg of eating apples. {verdict}"
+}
+
+fn frost(game: Game) -> Text {
+  cold = game.sky_so_far().frost else return "May passed without a frost."
+  if cold == weather.black_frost {
+    return "BLACK FROST on May {cold.night}! Every blossom in the valley is dead. With nothing to "
+      + "carry, all the trees will bloom in full next year, in step."
+  }
+
+  killed = game.orchard.total(limb => limb.tally.frosted)
+  "A frost of -{cold.degrees}°C on May {cold.night} killed {counted(killed, "blossom")}."
+}
+
+fn pollination(game: Game) -> Text {
+  missed = game.orchard.total(limb => limb.tally.unpollinated)
+  set = counted(game.orchard.total(limb => limb.tally.fruit_set()), "apple")
+  if missed == 0 { return "The trees set {set}." }
+  "The trees set {set}, and {counted(missed, "blossom")} got no pollen."
+}
+
+fn prices(game: Game) -> Text {
+  "The valley has {game.market.valley_crop}% of a full crop, so prices are "
+    + "{game.market.price_level()}% of the usual."
+}
+
+fn gale(game: Game) -> Text {
+  if not game.sky_so_far().has_gale { return "The autumn has been still and golden." }
+  "A gale brought down {counted(game.orchard.total(limb => limb.tally.windfalls), "apple")}."
+}
+
+fn worth(game: Game) -> Text {
+  profit = game.profit_on_trees()
+  if profit == 0 { return "Nothing on the trees would pay for its picking." }
+  "The apples on the trees would clear {pounds(profit)} today."
+}
+
+fn ending(game: Game) -> Text {
+  verdict = if game.restored_in() is some(year) {
+    "You restored the orchard in year {year}, and leave with {pounds(game.pence)}."
+  } else {
+    "The orchard was never restored. You leave with {pounds(game.pence)}."
+  }
+
+  "== The lease is over ==\n\n{paragraph(last_harvest(game))}\n\n{verdict}"
+}
