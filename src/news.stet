@@ -19,6 +19,11 @@ pub fn of_month(game: Game) -> Text {
   )
 }
 
+// What mustn't be missed in a month that the player skips.
+pub fn in_passing(game: Game) -> Text {
+  if game.month is :march | :june { "{paragraph(events(game))}\n\n" } else { "" }
+}
+
 fn events(game: Game) -> Text {
   match game.month {
     :march => last_harvest(game)

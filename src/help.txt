@@ -1,0 +1,16 @@
+Work
+  graft LIMBS VARIETY  March: saw off limbs, and set a new variety on them
+  thin LIMBS [to N]    June, August: thin to a comfortable load, or to N a limb
+  pick LIMBS           September, October: pick and sell whatever pays
+  next [MONTH]         move on (n for short)
+  undo                 take back your last piece of work this month
+  quit
+
+Look
+  map                  every tree's varieties and load
+
+LIMBS is one or more of these, worked in the order that you give them:
+  B2.3  a limb (.1 is the bottom, .3 the top)    B2   a tree
+  B     a column                                 2    a row
+  2.3   the top limbs of a row                   cox  every limb of a variety
+  all

@@ -1,0 +1,80 @@
+// Carries out an order on many limbs, and reports what came of it.
+import ./commands { Order }
+import ./games { Game, Job, Refusal }
+import ./layout { Place }
+import ./orchards { Orchard }
+import ./trees
+import ./varieties { Variety }
+import ./wording { columns, counted, kilos, listed, paragraph, pounds }
+
+// Takes the limbs in turn. One that's refused is skipped, and the report says why.
+pub fn carry_out(edit game: Game, places: [Place], order: Order) -> Text {
+  before = game.orchard
+  var done = List<Place>(), refusals = Map<Refusal, Int>()
+  for place in places {
+    game.work(place, job_for(order, before.trees[place.plot])) catch refusal {
+      refusals.increment(refusal)
+      continue
+    }
+
+    done.push(place)
+  }
+
+  var report = List<Text>()
+  if not done.is_empty() {
+    report.push(match order {
+      :graft(variety) => grafting_report(done, variety)
+      :thin(_) => thinning_report(before, game.orchard)
+      :pick => picking_report(game.orchard, done)
+    })
+  }
+
+  for refusal, count in refusals {
+    report.push("Left {counted(count, "limb")} alone: {refusal.message}.")
+  }
+
+  report.join("\n")
+}
+
+fn job_for(order: Order, tree: trees.Tree) -> Job {
+  match order {
+    :graft(variety) => :graft(variety)
+    :thin(keep) => :thin(keep else tree.comfortable_share())
+    :pick => :pick
+  }
+}
+
+fn grafting_report(places: [Place], variety: Variety) -> Text {
+  paragraph(
+    "Grafted {variety.title} onto {listed(places.map(place => place.label()))}, to flower next year."
+  )
+}
+
+fn thinning_report(before: Orchard, after: Orchard) -> Text {
+  var rows: List<List<Text>> = [["Tree", "Thinned", "Load", "Next year's buds"]]
+  for plot, now in after.trees {
+    was = before.trees[plot]
+    if now == was { continue }
+    rows.push([
+      layout.plot_name(plot),
+      (was.hanging() - now.hanging()).with_commas(),
+      change(was.load_of(was.hanging()), now.load_of(now.hanging())),
+      change(was.load_of(was.all_next_buds()), now.load_of(now.all_next_buds())),
+    ])
+  }
+
+  columns(rows, "lr")
+}
+
+fn change(from: Int, to: Int) -> Text {
+  if from == to { "still {to}%" } else { "{from}% -> {to}%" }
+}
+
+fn picking_report(orchard: Orchard, places: [Place]) -> Text {
+  sales = places.filter_map(place => orchard.limb(place).sale)
+  paragraph(
+    "Picked {kilos(sales.sum(sale => sale.grams()))} from {counted(sales.size, "limb")}, of which "
+      + "{kilos(sales.sum(sale => sale.good_grams()))} is fit to eat. It cleared "
+      + "{pounds(sales.sum(sale => sale.profit()))} after wages."
+  )
+}

@@ -1,0 +1,89 @@
+// One sitting at the game: each line that the player types gets one reply.
+import ./commands { Command, Order, Screen }
+import ./games { Game, Month }
+import ./layout { Place }
+import ./news
+import ./orders
+import ./screens
+import ./wording { pounds }
+
+const help: Str = embed "help.txt"
+
+pub type Session {
+  game: Game,
+  earlier: List<Game> = [],  // Only this month's, so that undo can't be used to dodge the weather.
+  is_warned: Bool = false,   // Whether the player has been told of fruit left on the trees.
+  pub readonly has_quit: Bool = false,
+}
+
+pub fn Session.new(seed: Int) -> Session { Session { game: Game(seed) } }
+
+pub fn Session.opening(self) -> Text { "{news.welcome(@game.seed)}\n\n{news.of_month(@game)}" }
+
+pub fn Session.respond(edit self, line: Str) -> Text {
+  command = commands.parse(line, @game.orchard) catch misread {
+    return wording.paragraph(misread.message)
+  }
+
+  if @game.is_over() and needs_the_lease(command) { return "The lease is over. Type quit." }
+
+  match command {
+    :work(places, order) => @work(places, order)
+    :next(until) => @wait(until)
+    :undo => @undo()
+    :show(screen) => show(@game, screen)
+    :quit => {
+      @has_quit = true
+      "You shut the orchard gate behind you."
+    }
+  }
+}
+
+fn needs_the_lease(command: Command) -> Bool { command is not :quit | :show(:help) }
+
+fn show(game: Game, screen: Screen) -> Text {
+  match screen {
+    :help => help.trim_end()
+    :map => "{screens.status(game)}\n\n{screens.map(game)}"
+  }
+}
+
+fn Session.work(edit self, places: [Place], order: Order) -> Text {
+  before = @game
+  report = orders.carry_out(edit @game, places, order)
+  if @game == before { return report }
+
+  @earlier.push(before)
+  @is_warned = false
+  "{report}\n{screens.status(@game)}"
+}
+
+fn Session.undo(edit self) -> Text {
+  @game = @earlier.pop() else return "There's nothing to undo this month."
+  @is_warned = false
+  "Undone.\n{screens.status(@game)}"
+}
+
+fn is_last_chance_to_pick(game: Game) -> Bool {
+  game.month is :october and game.profit_on_trees() > 0
+}
+
+fn Session.wait(edit self, until: Month?) -> Text {
+  if is_last_chance_to_pick(@game) and not @is_warned {
+    @is_warned = true
+    return "Apples worth {pounds(@game.profit_on_trees())} are still hanging. Type next again to let them rot."
+  }
+
+  @is_warned = false
+  @earlier.clear()
+  var passed = ""
+  loop {
+    @game.advance()
+    has_arrived = until is none or until == @game.month
+    if has_arrived or @game.is_over() or is_last_chance_to_pick(@game) {
+      return passed + news.of_month(@game)
+    }
+
+    passed += news.in_passing(@game)
+  }
+}

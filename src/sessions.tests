@@ -1,0 +1,43 @@
+// Types each of the lines between semicolons, and returns the last reply.
+fn Session.say(edit self, lines: Str) -> Text {
+  var reply = ""
+  for line in lines.split(';') { reply = @respond(line) }
+  reply
+}
+
+test "an order does what it can, and says what it left" {
+  var session = Session(1)
+  expect session.say("graft a1 b1 cox") == """
+    Grafted Cox onto A1.1, A1.2, A1.3, B1.1 and B1.2, to flower next year.
+    Left 1 limb alone: you can't afford it.
+    == March, year 1 of 12: £0.00, 5 hours left ==
+    """
+  expect session.say("pick b2") == "Left 3 limbs alone: it's the wrong month for that."
+}
+
+test "thinning shows whether it came in time for the buds" {
+  var early = Session(1), late = Session(1)
+  expect early.say("next; thin b2").lines()[1].count("->") == 2
+  expect late.say("next august; thin b2").lines()[1].contains("-> 100%  still ")
+}
+
+test "undo takes back whole orders, but not time" {
+  var session = Session(1)
+  _ = session.say("graft a1 cox; thin all; graft b1.1 cox; undo; undo")
+  expect session.game == Game(1)
+  expect session.say("graft a1 cox; next; undo") == "There's nothing to undo this month."
+}
+
+test "a harvest isn't skipped by accident" {
+  var session = Session(1)
+  expect session.say("next; thin b2; next march").starts_with("== October, year 1")
+  expect session.say("next").starts_with("Apples worth")
+  expect session.say("next").starts_with("== March, year 2")
+}
+
+test "a black frost is reported even if June is skipped, and the lease ends" {
+  var session = Session(1), told = ""
+  while not session.game.is_over() { told += session.say("next march") }
+  expect told.count("BLACK FROST") == 1
+  expect session.say(each("next", "graft a1 cox", "undo", "map")).starts_with("The lease is over.")
+}
