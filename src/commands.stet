@@ -10,7 +10,7 @@ pub type Order = graft(Variety) | thin(keep: Count?) | pick
 
 pub type Command = work(List<Place>, Order) | next(until: Month?) | undo | quit | show(Screen)
 
-pub type Screen = help | map
+pub type Screen = help | map | look(List<Place>) | varieties | pollen(Variety?) | prices
 
 // Why a line makes no sense, in words for the player.
 pub data Misread { message: Text }
@@ -30,6 +30,11 @@ pub fn parse(line: Str, orchard: Orchard) -> Command {
     "quit" | "exit" => alone(words, :quit)
     "help" | "?" => :show(:help)
     "map" => alone(words, :show(:map))
+    "look" => :show(if rest.is_empty() { :map } else { :look(parse_limbs(rest, orchard)) })
+    "varieties" => alone(words, :show(:varieties))
+    "pollen" if rest.is_empty() => :show(:pollen(none))
+    "pollen" => :show(:pollen(parse_variety(rest.join(" "))))
+    "market" => alone(words, :show(:prices))
     else => fail Misread { message: "There's no command {quoted(verb)}. Type help for a list." }
   }
 }

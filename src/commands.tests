@@ -48,3 +48,6 @@ test "a line that's partly wrong is refused whole" {
 test "any line is either read or refused with a reason" (line: Text) {
   _ = typed(line) catch misread { expect not misread.message.is_empty() }
 }
+
+expect typed("pollen") == :show(:pollen(none)) and typed("pollen Cox") == :show(:pollen(:cox))
+expect typed("look") == :show(:map) and typed("look b2.3") == :show(:look([b2_top]))

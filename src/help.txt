@@ -8,6 +8,10 @@ Work
 
 Look
   map                  every tree's varieties and load
+  look LIMBS           each limb's buds, apples or worth, as they are now
+  varieties            blossom times, pollen, prices and habits
+  pollen [VARIETY]     where pollen is short, or where a variety would find it
+  market               this year's prices
 
 LIMBS is one or more of these, worked in the order that you give them:
   B2.3  a limb (.1 is the bottom, .3 the top)    B2   a tree

@@ -27,7 +27,7 @@ pub fn in_passing(game: Game) -> Text {
 fn events(game: Game) -> Text {
   match game.month {
     :march => last_harvest(game)
-    :june => "{frost(game)} {pollination(game)} {prices(game)}"
+    :june => "{frost(game)} {pollination(game)} {screens.valley(game.market)}"
     :august => "The trees have formed next year's buds, and nothing will add to them now."
     :september => "The pickers are here. {worth(game)}"
     :october => "{gale(game)} {worth(game)}"
@@ -36,8 +36,9 @@ fn events(game: Game) -> Text {
 
 fn advice(game: Game) -> Text {
   match game.month {
+    :march if game.year() > 1 => "It's time to graft. Try: varieties, pollen cox, market, or next."
     :march => "A graft takes {pounds(games.graft_pence)} and {games.graft_hours} hours. "
-      + "Try: graft E1.3 grieve, or next."
+      + "Try: varieties, pollen, graft E1.3 grieve, or next."
     _ if game.orchard.total(limb => limb.tally.hanging) == 0 =>
       "The trees are bare. Try: next march."
     :june => "Thin now, for bigger apples and for buds next year. Try: thin B2, thin all, or next."
@@ -79,11 +80,6 @@ fn pollination(game: Game) -> Text {
   set = counted(game.orchard.total(limb => limb.tally.fruit_set()), "apple")
   if missed == 0 { return "The trees set {set}." }
   "The trees set {set}, and {counted(missed, "blossom")} got no pollen."
-}
-
-fn prices(game: Game) -> Text {
-  "The valley has {game.market.valley_crop}% of a full crop, so prices are "
-    + "{game.market.price_level()}% of the usual."
 }
 
 fn gale(game: Game) -> Text {

@@ -80,6 +80,16 @@ pub fn Orchard.donors(self, plot: Plot, variety: Variety, sky: Weather) -> List<
   all_places.filter(donor => days.any(day => @gives_pollen(donor, plot, variety, day, sky)))
 }
 
+// The orchard as it would be with every limb in full bloom, for planning grafts.
+pub fn Orchard.in_full_bloom(self) -> Orchard {
+  var imagined = self
+  for edit tree in imagined.trees {
+    for edit limb in tree.limbs { limb.tally = Tally(limb.variety.full_buds) }
+  }
+
+  imagined
+}
+
 fn Orchard.limb_after_bloom(self, place: Place, sky: Weather) -> Limb {
   limb = @limb(place)
   frost_loss = sky.frost_loss(limb.variety, place.height())

@@ -5,6 +5,7 @@ import ./layout { Place }
 import ./orchards { Orchard }
 import ./trees
 import ./varieties { Variety }
+import ./weather { Weather }
 import ./wording { columns, counted, kilos, listed, paragraph, pounds }
 
 // Takes the limbs in turn. One that's refused is skipped, and the report says why.
@@ -23,7 +24,7 @@ pub fn carry_out(edit game: Game, places: [Place], order: Order) -> Text {
   var report = List<Text>()
   if not done.is_empty() {
     report.push(match order {
-      :graft(variety) => grafting_report(done, variety)
+      :graft(variety) => grafting_report(game.orchard, done, variety)
       :thin(_) => thinning_report(before, game.orchard)
       :pick => picking_report(game.orchard, done)
     })
@@ -44,11 +45,18 @@ fn job_for(order: Order, tree: trees.Tree) -> Job {
   }
 }
 
-fn grafting_report(places: [Place], variety: Variety) -> Text {
-  paragraph(
-    "Grafted {variety.title} onto {listed(places.map(place => place.label()))}, to flower next year."
-  )
+fn grafting_report(orchard: Orchard, places: [Place], variety: Variety) -> Text {
+  var report = "Grafted {variety.title} onto {labels(places)}, to flower next year."
+  blooming = orchard.in_full_bloom()
+  lonely = places.filter(place => blooming.pollen_days(place.plot, variety, Weather {}) == 0)
+  if not lonely.is_empty() {
+    report += " As things stand, no pollen will reach {labels(lonely)}."
+  }
+
+  paragraph(report)
 }
+
+fn labels(places: [Place]) -> Text { listed(places.map(place => place.label())) }
 
 fn thinning_report(before: Orchard, after: Orchard) -> Text {
   var rows: List<List<Text>> = [["Tree", "Thinned", "Load", "Next year's buds"]]

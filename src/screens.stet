@@ -1,8 +1,11 @@
 // The screens that show the orchard as it is now.
 import ./games { Game }
-import ./layout { Plot }
+import ./layout { Place, Plot }
 import ./market
+import ./orchards { Orchard }
 import ./trees { Tree }
+import ./varieties { Variety }
+import ./weather { Weather }
 import ./wording { columns, counted, paragraph, pounds }
 
 pub fn status(game: Game) -> Text {
@@ -58,4 +61,121 @@ table load_bar(load: Int) -> Str {
   80..=119  => "=="
   120..=179 => "==#"
   else      => "==##"
+}
+
+pub fn look(game: Game, places: [Place]) -> Text {
+  headings: List<Text> = match game.month {
+    :march => ["Limb", "Variety", "Buds", "Days with pollen, barring frost"]
+    :june | :august => ["Limb", "Variety", "Apples", "Comfortable", "Next year's buds"]
+    :september | :october => ["Limb", "Variety", "Apples", "Weight", "Grade", "After wages"]
+  }
+
+  var rows: List<List<Text>> = [headings]
+  for place in places {
+    name: List<Text> = [place.label(), game.orchard.limb(place).title()]
+    rows.push(name + limb_details(game, place))
+  }
+
+  columns(rows, "llrrrr")
+}
+
+fn limb_details(game: Game, place: Place) -> List<Text> {
+  tree = game.orchard.trees[place.plot]
+  limb = game.orchard.limb(place)
+  match game.month {
+    :march => {
+      days = game.orchard.pollen_days(place.plot, limb.variety, Weather {})
+      ["{limb.tally.blossoms}", "{days} of {limb.variety.bloom_days()}"]
+    }
+    :june | :august => {
+      [
+        "{limb.tally.hanging}",
+        "{min(tree.comfortable_share(), limb.tally.hanging)}",
+        "{tree.next_buds(place.level)}",
+      ]
+    }
+    :september | :october => {
+      sale = game.offer(place)
+      if sale.apples == 0 { return ["0"] }
+      ["{sale.apples}", wording.kilos(sale.grams()), sale.grade().name, pounds(sale.profit())]
+    }
+  }
+}
+
+// With no variety, this shows how well the limbs that are there already are served.
+pub fn pollen(orchard: Orchard, variety: Variety?) -> Text {
+  blooming = orchard.in_full_bloom()
+  covers = grid(plot => {
+    tree = blooming.trees[plot]
+    var least = 100
+    for limb in tree.limbs {
+      least = min(least, blooming.pollen_cover(plot, variety else limb.variety, Weather {}))
+    }
+
+    initials(tree) + "{least}%".pad_start(5)
+  })
+
+  subject = if variety is some(chosen) {
+    "{chosen.title} on each tree"
+  } else {
+    "each tree's worst-served limb"
+  }
+
+  key = "How much of its bloom {subject} would have pollen for, if every limb flowers. Bees fly "
+    + "within a tree and to the eight around it."
+  "{covers}\n{paragraph(key)}"
+}
+
+pub fn catalog() -> Text {
+  var rows: List<List<Text>> = [
+    ["Variety", "May 5    10   15   20   25", "A kilo", "Swing", "No pollen from"],
+  ]
+  for variety in Variety.all {
+    calendar = List.filled_by(26, index => if variety.blooms_on(index + 1) { "*" } else { "." })
+    refused = Variety.all.filter(donor => not variety.accepts(donor))
+    rows.push([
+      variety.title,
+      calendar.join(""),
+      "{variety.pence}p",
+      swing(variety.spent_at),
+      refused.map(donor => donor.title).join(", "),
+    ])
+  }
+
+  key = "A blossom sets only on days when a variety that suits it is out too, on the same tree or "
+    + "the next. Early blossom meets more frost, which is worst on low limbs and in the hollow. A "
+    + "variety with a hard swing loses more of its buds to a heavy crop."
+  "{columns(rows, "llr")}\n{paragraph(key)}"
+}
+
+table swing(spent_at: Int) -> Str {
+  0..=189   => "wild"
+  190..=239 => "hard"
+  else      => "mild"
+}
+
+pub fn prices(game: Game) -> Text {
+  if game.month is :march {
+    fair = game.market.next_year(Weather {})
+    return paragraph(
+      "Prices are set once the blossom is over. The valley has the buds for {fair.valley_crop}% of a "
+        + "full crop, so expect {fair.price_level()}% of the usual prices, or more after a poor spring."
+    )
+  }
+
+  var rows: List<List<Text>> = [
+    ["A kilo", "Cider", "Table, from {market.table_grams} g", "Fancy, from {market.fancy_grams} g"],
+  ]
+  for variety in Variety.all {
+    var row: List<Text> = [variety.title]
+    for grade in market.Grade.all { row.push("{game.market.pence_per_kilo(variety, grade)}p") }
+    rows.push(row)
+  }
+
+  key = "{valley(game.market)} Pickers take {market.wage_per_apple}p an apple, however small."
+  "{columns(rows, "lrrr")}\n{paragraph(key)}"
+}
+
+pub fn valley(trade: market.Market) -> Text {
+  "The valley has {trade.valley_crop}% of a full crop, so prices are {trade.price_level()}% of the usual."
 }

@@ -7,3 +7,26 @@ test "the map shows each limb's variety and each tree's load" {
   game.advance()
   expect map(game).lines()[1].starts_with("1  LLL    -       LLL ")
 }
+
+test "the pollen map counts on a graft before it flowers, but this year's outlook doesn't" {
+  var game = Game(1)
+  expect pollen(game.orchard, none).lines()[2].ends_with("BBB   0%")
+
+  game.work(Place { plot: 4, level: 2 }, :graft(:grieve))
+  expect pollen(game.orchard, none).lines()[2].ends_with("BBB  87%")
+  expect pollen(game.orchard, :russet).lines()[2].ends_with("BBB  75%")
+  expect look(game, [Place { plot: 9, level: 0 }]).ends_with(" 0 of 8")
+}
+
+test "the catalog draws each bloom under its days" {
+  lines = catalog().lines()
+  expect lines[0].starts_with("Variety  May 5    10   15   20   25  ")
+  expect lines[4] == "Cox      ........******............    150p  hard   Cox, Bramley, Laxton"
+}
+
+test "the market gives only an outlook until the blossom is over" {
+  var game = Game(2)
+  expect prices(game).contains("expect 50%")
+  game.advance()
+  expect prices(game).lines()[4].words().list() == ["Cox", "11p", "105p", "157p"]
+}

@@ -45,6 +45,10 @@ fn show(game: Game, screen: Screen) -> Text {
   match screen {
     :help => help.trim_end()
     :map => "{screens.status(game)}\n\n{screens.map(game)}"
+    :look(places) => screens.look(game, places)
+    :varieties => screens.catalog()
+    :pollen(variety) => screens.pollen(game.orchard, variety)
+    :prices => screens.prices(game)
   }
 }
 

@@ -8,7 +8,8 @@ fn Session.say(edit self, lines: Str) -> Text {
 test "an order does what it can, and says what it left" {
   var session = Session(1)
   expect session.say("graft a1 b1 cox") == """
-    Grafted Cox onto A1.1, A1.2, A1.3, B1.1 and B1.2, to flower next year.
+    Grafted Cox onto A1.1, A1.2, A1.3, B1.1 and B1.2, to flower next year. As
+    things stand, no pollen will reach A1.1, A1.2 and A1.3.
     Left 1 limb alone: you can't afford it.
     == March, year 1 of 12: £0.00, 5 hours left ==
     """

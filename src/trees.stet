@@ -8,9 +8,15 @@ import ./varieties { Count, Variety }
 const fewest_buds_percent = 4
 
 // A graft doesn't flower in the year that it's made, and is half grown in the next.
-pub type Growth = scion | young | grown
+pub table Growth | suffix: Str {
+  scion          | " (new graft)"
+  young          | " (half grown)"
+  grown          | ""
+}
 
 pub data Limb { variety: Variety, growth: Growth = :grown, tally: Tally, sale: Sale? = none }
+
+pub fn Limb.title(self) -> Text { "{@variety.title}{@growth.suffix}" }
 
 // How many apples a tree can carry comfortably. That many is a load of 100%.
 pub type Strength = Int where 450 <= it <= 750
