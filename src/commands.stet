@@ -8,9 +8,17 @@ import ./varieties { Count, Variety }
 // What to do to each chosen limb. Without `keep`, thinning aims at a comfortable load.
 pub type Order = graft(Variety) | thin(keep: Count?) | pick
 
-pub type Command = work(List<Place>, Order) | next(until: Month?) | undo | quit | show(Screen)
+pub type Command =
+  | work(List<Place>, Order)
+  | next(until: Month?)
+  | undo
+  | quit
+  | show(Screen)
+  | book(Chapter)
 
 pub type Screen = help | map | look(List<Place>) | varieties | pollen(Variety?) | prices
+
+pub type Chapter = summary | year(Int) | limbs(List<Place>, year: Int?)
 
 // Why a line makes no sense, in words for the player.
 pub data Misread { message: Text }
@@ -34,6 +42,7 @@ pub fn parse(line: Str, orchard: Orchard) -> Command {
     "varieties" => alone(words, :show(:varieties))
     "pollen" if rest.is_empty() => :show(:pollen(none))
     "pollen" => :show(:pollen(parse_variety(rest.join(" "))))
+    "book" | "books" => :book(parse_chapter(rest, orchard))
     "market" => alone(words, :show(:prices))
     else => fail Misread { message: "There's no command {quoted(verb)}. Type help for a list." }
   }
@@ -68,6 +77,14 @@ fn parse_next(words: [Str]) -> Command {
   if words.is_empty() { return :next(none) }
   if words is [word] and Month.from_name(word) is some(month) { return :next(month) }
   fail Misread { message: "You can wait for March, June, August, September or October." }
+}
+
+// A number at the end is a year, and not a row.
+fn parse_chapter(words: [Str], orchard: Orchard) -> Chapter {
+  last = words.last() else return :summary
+  year = last.to_int() else return :limbs(parse_limbs(words, orchard), none)
+  if words.size == 1 { return :year(year) }
+  :limbs(parse_limbs(words[..words.size - 1], orchard), year)
 }
 
 fn parse_variety(word: Str) -> Variety {

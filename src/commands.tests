@@ -51,3 +51,5 @@ test "any line is either read or refused with a reason" (line: Text) {
 
 expect typed("pollen") == :show(:pollen(none)) and typed("pollen Cox") == :show(:pollen(:cox))
 expect typed("look") == :show(:map) and typed("look b2.3") == :show(:look([b2_top]))
+expect typed("book") == :book(:summary) and typed("book 3") == :book(:year(3))
+expect typed("book b2.3 3") == :book(:limbs([b2_top], 3))

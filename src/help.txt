@@ -12,6 +12,9 @@ Look
   varieties            blossom times, pollen, prices and habits
   pollen [VARIETY]     where pollen is short, or where a variety would find it
   market               this year's prices
+  book                 the harvests so far
+  book YEAR            every limb's yield in one year
+  book LIMBS [YEAR]    why those limbs gave what they did
 
 LIMBS is one or more of these, worked in the order that you give them:
   B2.3  a limb (.1 is the bottom, .3 the top)    B2   a tree

@@ -1,4 +1,5 @@
 // What the player is told at the start of the game, of each month, and at the end.
+import ./books
 import ./games { Game, good_year_kilos, good_years_to_restore }
 import ./screens
 import ./weather
@@ -36,9 +37,10 @@ fn events(game: Game) -> Text {
 
 fn advice(game: Game) -> Text {
   match game.month {
-    :march if game.year() > 1 => "It's time to graft. Try: varieties, pollen cox, market, or next."
+    :march if game.year() > 1 =>
+      "It's time to graft. Try: book, book {game.year() - 1}, varieties, pollen cox, or next."
     :march => "A graft takes {pounds(games.graft_pence)} and {games.graft_hours} hours. "
-      + "Try: varieties, pollen, graft E1.3 grieve, or next."
+      + "Try: varieties, pollen, graft D1.3 grieve, or next."
     _ if game.orchard.total(limb => limb.tally.hanging) == 0 =>
       "The trees are bare. Try: next march."
     :june => "Thin now, for bigger apples and for buds next year. Try: thin B2, thin all, or next."
@@ -72,7 +74,8 @@ fn frost(game: Game) -> Text {
   }
 
   killed = game.orchard.total(limb => limb.tally.frosted)
-  "A frost of -{cold.degrees}°C on May {cold.night} killed {counted(killed, "blossom")}."
+  harm = if killed == 0 { "did no harm" } else { "killed {counted(killed, "blossom")}" }
+  "A frost of -{cold.degrees}°C on May {cold.night} {harm}."
 }
 
 fn pollination(game: Game) -> Text {
@@ -100,5 +103,5 @@ fn ending(game: Game) -> Text {
     "The orchard was never restored. You leave with {pounds(game.pence)}."
   }
 
-  "== The lease is over ==\n\n{paragraph(last_harvest(game))}\n\n{verdict}"
+  "== The lease is over ==\n\n{books.summary(game)}\n\n{verdict}"
 }

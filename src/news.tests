@@ -11,7 +11,7 @@ fn idle_game_news() -> Text {
 
 test "the weather and the ending are announced" {
   told = idle_game_news()
-  expect told.count("BLACK FROST") == 1
+  expect told.count("BLACK FROST on May 19!") == 1
   expect told.contains("A frost of -") and told.contains("A gale brought down")
   expect told.ends_with("The orchard was never restored. You leave with £150.00.")
 }

@@ -10,7 +10,10 @@ import ./weather { Percent, Weather }
 // The bees pass over a limb that has fewer blossoms than this.
 pub const blossoms_for_bees = 10
 
-pub data Orchard { trees: [Tree; tree_count] }
+// This is a List because an array this large takes the optimizer many minutes to compile.
+pub type Trees = List<Tree> where it.size == tree_count
+
+pub data Orchard { trees: Trees }
 
 // Whoever planted it left the Bramleys in the top right corner with no pollen in reach.
 const planting: [[Variety; layout.columns]; layout.rows] = [
@@ -22,10 +25,10 @@ const planting: [[Variety; layout.columns]; layout.rows] = [
 
 // The orchard as the player finds it, with every tree about to bloom in full.
 pub fn Orchard.new(seed: Int) -> Orchard {
-  var rng = random.new(seed), planted = [Tree(:laxton, 600); tree_count]
+  var rng = random.new(seed), planted = List<Tree>()
   for plot in 0..tree_count {
     variety = planting[layout.row_of(plot)][layout.column_of(plot)]
-    planted[plot] = Tree(variety, 30 * rng.between(17, 23))
+    planted.push(Tree(variety, 30 * rng.between(17, 23)))
   }
 
   Orchard { trees: planted }
@@ -98,7 +101,7 @@ fn Orchard.limb_after_bloom(self, place: Place, sky: Weather) -> Limb {
 }
 
 pub fn Orchard.after_bloom(self, sky: Weather) -> Orchard {
-  var next = self
+  var next = copy self
   for plot in 0..tree_count {
     for level in 0..limbs_per_tree {
       next.trees[plot].limbs[level] = @limb_after_bloom(Place { plot, level }, sky)

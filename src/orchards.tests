@@ -1,6 +1,8 @@
 const kind = Weather {}
 
-fn all_of(variety: Variety) -> Orchard { Orchard { trees: [Tree(variety, 600); tree_count] } }
+fn all_of(variety: Variety) -> Orchard {
+  Orchard { trees: List.filled(tree_count, Tree(variety, 600)) }
+}
 
 fn Orchard.bearing_trees(self) -> Text {
   bearing = all_places.filter(place => place.level == 0 and @trees[place.plot].hanging() > 0)

@@ -8,7 +8,8 @@ import ./varieties { Variety }
 import ./weather { Weather }
 import ./wording { columns, counted, kilos, listed, paragraph, pounds }
 
-// Takes the limbs in turn. One that's refused is skipped, and the report says why.
+// Takes the limbs in turn. One that's refused is skipped, and the report says why, unless that limb
+// just needed nothing done.
 pub fn carry_out(edit game: Game, places: [Place], order: Order) -> Text {
   before = game.orchard
   var done = List<Place>(), refusals = Map<Refusal, Int>()
@@ -31,6 +32,7 @@ pub fn carry_out(edit game: Game, places: [Place], order: Order) -> Text {
   }
 
   for refusal, count in refusals {
+    if refusal is :nothing_to_thin | :nothing_to_pick and not done.is_empty() { continue }
     report.push("Left {counted(count, "limb")} alone: {refusal.message}.")
   }
 

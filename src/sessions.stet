@@ -1,5 +1,6 @@
 // One sitting at the game: each line that the player types gets one reply.
-import ./commands { Command, Order, Screen }
+import ./books
+import ./commands { Chapter, Command, Order, Screen }
 import ./games { Game, Month }
 import ./layout { Place }
 import ./news
@@ -25,13 +26,16 @@ pub fn Session.respond(edit self, line: Str) -> Text {
     return wording.paragraph(misread.message)
   }
 
-  if @game.is_over() and needs_the_lease(command) { return "The lease is over. Type quit." }
+  if @game.is_over() and needs_the_lease(command) {
+    return "The lease is over. Type book, or quit."
+  }
 
   match command {
     :work(places, order) => @work(places, order)
     :next(until) => @wait(until)
     :undo => @undo()
     :show(screen) => show(@game, screen)
+    :book(chapter) => read_books(@game, chapter)
     :quit => {
       @has_quit = true
       "You shut the orchard gate behind you."
@@ -39,7 +43,7 @@ pub fn Session.respond(edit self, line: Str) -> Text {
   }
 }
 
-fn needs_the_lease(command: Command) -> Bool { command is not :quit | :show(:help) }
+fn needs_the_lease(command: Command) -> Bool { command is not :quit | :show(:help) | :book(_) }
 
 fn show(game: Game, screen: Screen) -> Text {
   match screen {
@@ -49,6 +53,14 @@ fn show(game: Game, screen: Screen) -> Text {
     :varieties => screens.catalog()
     :pollen(variety) => screens.pollen(game.orchard, variety)
     :prices => screens.prices(game)
+  }
+}
+
+fn read_books(game: Game, chapter: Chapter) -> Text {
+  match chapter {
+    :summary => books.summary(game)
+    :year(year) => books.year_page(game, year)
+    :limbs(places, year) => books.stories(game, places, year)
   }
 }
 

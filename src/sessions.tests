@@ -39,6 +39,21 @@ test "a harvest isn't skipped by accident" {
 test "a black frost is reported even if June is skipped, and the lease ends" {
   var session = Session(1), told = ""
   while not session.game.is_over() { told += session.say("next march") }
-  expect told.count("BLACK FROST") == 1
+  expect told.count("BLACK FROST on May 19!") == 1
   expect session.say(each("next", "graft a1 cox", "undo", "map")).starts_with("The lease is over.")
+}
+
+test "the first graft that's suggested gets pollen, and wakes the barren corner" {
+  var session = Session(2)
+  expect session.opening().contains("graft D1.3 grieve")
+  expect not session.say("graft D1.3 grieve").contains("no pollen")
+  expect session.say("next").contains("A frost of -3°C on May 3 did no harm.")
+  _ = session.say("next october; pick all; next june")
+  expect session.game.orchard.trees[4].hanging() > 0
+}
+
+test "limbs that needed nothing are mentioned only if no others were worked" {
+  var session = Session(1)
+  expect session.say("next; thin a1").starts_with("Left 3 limbs alone")
+  expect not session.say("thin a1 b1").contains("Left")
 }

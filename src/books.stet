@@ -1,0 +1,208 @@
+// The harvest books, which explain each limb's yield.
+import ./games { Game, Page, good_year_kilos }
+import ./layout { Place }
+import ./market { Sale }
+import ./trees { Limb }
+import ./weather
+import ./wording { columns, counted, kilos, listed, paragraph, pounds }
+
+const kilos_per_mark = 100
+const nothing_written = "The books are empty until the first blossom is over."
+
+// The finished years, and this one once its blossom is over.
+fn written_pages(game: Game) -> List<Page> {
+  var pages = game.pages
+  if game.month is not :march { pages.push(game.open_page()) }
+  pages
+}
+
+fn missing_page(pages: [Page], year: Int) -> Text? {
+  if pages.is_empty() { return nothing_written }
+  if 1 <= year <= pages.size { return none }
+  "There's no page for year {year}. The latest is for year {pages.size}."
+}
+
+pub fn summary(game: Game) -> Text {
+  pages = written_pages(game)
+  if pages.is_empty() { return nothing_written }
+
+  var rows: List<List<Text>> = [["Year", "Weather", "Set", "Prices", "Cleared", "Eating kg"]]
+  for page in pages {
+    rows.push([
+      "{page.year}",
+      weather_words(page.sky),
+      page.orchard.total(limb => limb.tally.fruit_set()).with_commas(),
+      "{page.market.price_level()}%",
+      pounds(page.orchard.sales().sum(sale => sale.profit())),
+      "{page.good_kilos().with_commas().pad_start(5)} {harvest_bar(page.good_kilos())}",
+    ])
+  }
+
+  key = "The line marks a good year's {good_year_kilos.with_commas()} kg. It takes "
+    + "{games.good_years_to_restore} in a row, and your run is {games.good_run(game.pages)}."
+  "{columns(rows, "rlrrr")}\n{paragraph(key)}"
+}
+
+fn weather_words(sky: weather.Weather) -> Text {
+  if sky.frost == some(weather.black_frost) { return "BLACK FROST" }
+  if sky.frost is none {
+    return if sky.has_gale { "gale" } else { "kind" }
+  }
+
+  if sky.has_gale { "frost, gale" } else { "frost" }
+}
+
+fn harvest_bar(good_kilos: Int) -> Text {
+  goal = good_year_kilos / kilos_per_mark
+  marks = "#".repeat(good_kilos / kilos_per_mark).pad_end(goal)
+  "{marks[..goal]}|{marks[goal..]}"
+}
+
+// Every limb's yield in one year, each with the main thing that decided it.
+pub fn year_page(game: Game, year: Int) -> Text {
+  pages = written_pages(game)
+  if missing_page(pages, year) is some(apology) { return apology }
+
+  page = pages[year - 1]
+  var rows: List<List<Text>> = [["Tree", "Bottom", "Middle", "Top"]]
+  for plot, tree in page.orchard.trees {
+    var row: List<Text> = [layout.plot_name(plot)]
+    for limb in tree.limbs {
+      weight = kilos(picked_grams(limb)).pad_start(8)
+      row.push("{limb.variety.initial()}{weight} {verdict(limb, year == game.year())}")
+    }
+
+    rows.push(row)
+  }
+
+  heading = "Year {year}. Weather: {weather_words(page.sky)}. Prices: {page.market.price_level()}%."
+  "{heading}\n{columns(rows)}\nFor a tree's whole story, try: book B2 {year}"
+}
+
+fn picked_grams(limb: Limb) -> Int { limb.sale?.grams() else 0 }
+
+fn verdict(limb: Limb, is_open: Bool) -> Text {
+  tally = limb.tally
+  if limb.growth is :scion { return "new graft" }
+  if tally.fruit_set() == 0 and tally.unpollinated > 0 { return "no pollen" }
+  if 2 * tally.frosted >= tally.blossoms { return "frosted" }
+  if 5 * tally.blossoms < limb.variety.full_buds { return "few buds" }
+  if tally.unpollinated > tally.fruit_set() { return "poor pollen" }
+  if tally.hanging > 0 {
+    return if is_open { "hanging" } else { "unpicked" }
+  }
+
+  if 2 * tally.windfalls > tally.picked { return "gale" }
+  sale = limb.sale else return "stripped"
+  sale.grade().name
+}
+
+// With no year, this tells of the latest one.
+pub fn stories(game: Game, places: [Place], asked_year: Int?) -> Text {
+  pages = written_pages(game)
+  year = asked_year else pages.size
+  if missing_page(pages, year) is some(apology) { return apology }
+  places.map(place => story(pages[..year], place, year == game.year())).join("\n\n")
+}
+
+// One limb's year, from its buds to its sale, as the last of the pages has it.
+fn story(pages: [Page], place: Place, is_open: Bool) -> Text {
+  page = pages[pages.size - 1]
+  limb = page.orchard.limb(place)
+  var lines: List<Text> = [budding(pages.get(pages.size - 2), limb, place)]
+  lines += flowering(page, place)
+  lines += growing(page, place)
+  lines += picking(page, place, is_open)
+  if pages.size > 1 {
+    history = pages.map(each => "{picked_grams(each.orchard.limb(place)) / 1000}")
+    lines.push("Kilos picked, year by year: {history.join(", ")}.")
+  }
+
+  heading = "{place.label()}, {limb.title()}, year {page.year}: {kilos(picked_grams(limb))} picked"
+  "{heading}\n{lines.map(line => paragraph(line, indent: 2)).join("\n")}"
+}
+
+fn budding(year_before: read Page?, limb: Limb, place: Place) -> Text {
+  if limb.growth is :scion {
+    return "It was grafted that March, and spent the year growing."
+  }
+
+  buds = "It had {limb.tally.blossoms} of a grown limb's {limb.variety.full_buds} buds"
+  if year_before is some(page) and page.orchard.trees[place.plot].midsummer_crop() > 0 {
+    tree = page.orchard.trees[place.plot]
+    return "{buds}, as the June before left its tree with a load of {tree.load_of(tree.midsummer_crop())}%."
+  }
+
+  "{buds}, after the tree's year of rest."
+}
+
+fn flowering(page: Page, place: Place) -> List<Text> {
+  limb = page.orchard.limb(place)
+  var lines = List<Text>()
+  if limb.tally.frosted > 0 and page.sky.frost is some(frost) {
+    lines.push("The frost of May {frost.night} killed {limb.tally.frosted}.")
+  }
+
+  if limb.tally.frosted == limb.tally.blossoms { return lines }
+
+  variety = limb.variety
+  days = page.orchard.pollen_days(place.plot, variety, page.sky)
+  lines.push(
+    if days == 0 {
+      "None set, as no variety that suits it flowered in reach on May {variety.opens}-{variety.closes}."
+    } else {
+      "It had pollen on {days} of its {variety.bloom_days()} days, from {donor_words(page, place)}. "
+        + "So {limb.tally.fruit_set()} set, and {limb.tally.unpollinated} didn't."
+    }
+  )
+  lines
+}
+
+fn donor_words(page: Page, place: Place) -> Text {
+  var trees_by_variety = Map<Text, List<Text>>()
+  for donor in page.orchard.donors(place.plot, page.orchard.limb(place).variety, page.sky) {
+    edit names = trees_by_variety.get_or_insert(page.orchard.limb(donor).variety.title, [])
+    _ = names.push_unique(layout.plot_name(donor.plot))
+  }
+
+  listed(trees_by_variety.map((title, names) => "{title} ({names.join(", ")})"))
+}
+
+fn growing(page: Page, place: Place) -> List<Text> {
+  tree = page.orchard.trees[place.plot]
+  tally = tree.limbs[place.level].tally
+  var lines = List<Text>()
+  if tally.thinned_early > 0 { lines.push("You thinned {tally.thinned_early} in June.") }
+  if tally.midsummer_crop() > 0 {
+    lines.push(
+      "The tree's sap suits {tree.strength} apples, and was shared among {tree.midsummer_crop().with_commas()}."
+    )
+  }
+
+  if tally.thinned_late > 0 {
+    lines.push("You thinned {tally.thinned_late} in August, too late for the next year's buds.")
+  }
+
+  if tally.windfalls > 0 { lines.push("The gale brought down {tally.windfalls}.") }
+  lines
+}
+
+fn picking(page: Page, place: Place, is_open: Bool) -> List<Text> {
+  limb = page.orchard.limb(place)
+  if limb.sale is some(sale) { return [sale_words(sale)] }
+
+  left = limb.tally.hanging
+  if left == 0 { return [] }
+  if is_open { return ["It still carries {counted(left, "apple")}."] }
+
+  offer = page.market.offer(limb.variety, left, page.orchard.trees[place.plot].apple_grams)
+  outcome = if offer.profit() > 0 { "cleared" } else { "lost" }
+  [
+    "You left {counted(left, "apple")} of {offer.grams_each} g. Picking would have {outcome} {pounds(offer.profit().abs())}.",
+  ]
+}
+
+fn sale_words(sale: Sale) -> Text {
+  "You picked {counted(sale.apples, "apple")} of {sale.grams_each} g, sold as {sale.grade().name} "
+    + "fruit at {sale.pence_per_kilo}p a kilo for {pounds(sale.takings())}, less {pounds(sale.wages())} in wages."
+}

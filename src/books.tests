@@ -1,0 +1,79 @@
+const a1_bottom = Place { plot: 0, level: 0 }
+const b2_top = Place { plot: 6, level: 2 }
+const e4_bottom = Place { plot: 19, level: 0 }
+
+fn Game.work_on_b2(edit self, job: games.Job) {
+  for level in 0..3 { @work(Place { plot: 6, level }, job) }
+}
+
+// B2 is thinned, partly too late, in year 1. Year 2 has a gale, and year 3 the black frost.
+fn three_years() -> Game {
+  var game = Game(2)
+  game.advance()
+  game.work_on_b2(:thin(300))
+  game.advance()
+  game.work_on_b2(:thin(210))
+  while game.year() < 3 or game.month is :march {
+    if game.month is :october { game.work_on_b2(:pick) }
+    game.advance()
+  }
+
+  game
+}
+
+test "a limb's story runs from its buds to its sale" {
+  expect stories(three_years(), [b2_top], 1) == """
+    B2.3, Laxton, year 1: 28.7 kg picked
+      It had 600 of a grown limb's 600 buds, after the tree's year of rest.
+      It had pollen on 8 of its 10 days, from Miller (C1, B3). So 480 set, and 120
+      didn't.
+      You thinned 180 in June.
+      The tree's sap suits 630 apples, and was shared among 900.
+      You thinned 90 in August, too late for the next year's buds.
+      You picked 210 apples of 137 g, sold as table fruit at 42p a kilo for £12.08,
+      less £2.10 in wages.
+    """
+}
+
+test "each cause of a poor yield is named" {
+  game = three_years()
+  expect stories(game, [a1_bottom], 1).contains("no variety that suits it flowered in reach")
+  expect stories(game, [e4_bottom], 1).contains("of 83 g. Picking would have lost £0.42.")
+  expect stories(game, [b2_top], 2).contains("a load of 142%.")
+  expect stories(game, [b2_top], 2).contains("The gale brought down 48.")
+  expect stories(game, [b2_top], none).contains("The frost of May 19 killed 468.")
+  expect stories(game, [b2_top], none).ends_with("year by year: 28, 7, 0.")
+}
+
+test "a year's page gives each limb's main reason" {
+  game = three_years()
+  expect year_page(game, 1).lines()[2].ends_with("L  0.0 kg no pollen")
+  expect year_page(game, 1).lines()[3].ends_with("L  0.0 kg unpicked")
+  expect year_page(game, 1).lines()[8].ends_with("L 28.7 kg table")
+  expect year_page(game, 2).lines()[8].ends_with("L  7.0 kg few buds")
+  expect year_page(game, 3).count("frosted") == 60
+}
+
+test "grafting a limb doesn't rewrite its past" {
+  var game = three_years()
+  before = stories(game, [b2_top], 1)
+  while game.month is not :march { game.advance() }
+  game.work(b2_top, :graft(:cox))
+  game.advance()
+  expect stories(game, [b2_top], 1) == before
+  expect stories(game, [b2_top], 4).starts_with("B2.3, Cox (new graft), year 4: 0.0 kg picked")
+}
+
+test "the summary has a line for each year" {
+  expect summary(three_years()).lines()[1].words().list()
+    == ["1", "frost", "26,280", "70%", "£29.94", "86", "|"]
+  expect harvest_bar(1299) == "############ |" and harvest_bar(1400) == "#############|#"
+}
+
+test "a page that isn't written yet is refused" {
+  expect each(summary(Game(1)), year_page(Game(1), 1), stories(Game(1), [b2_top], none))
+    == nothing_written
+  year = each(Int.min_value(), 0, 4)
+  expect each(year_page(three_years(), year), stories(three_years(), [b2_top], year))
+    .starts_with("There's no page")
+}
