@@ -1,5 +1,5 @@
 // The lease: the round of the year, the work that each month allows, and the money.
-import ./layout { Place, all_places }
+import ./layout { Level, Place, Plot, all_places }
 import ./market { Market, Sale }
 import ./orchards { Orchard }
 import ./tallies
@@ -95,6 +95,28 @@ pub fn Game.offer(self, place: Place) -> Sale {
 pub fn Game.profit_on_trees(self) -> Int { all_places.sum(place => max(@offer(place).profit(), 0)) }
 
 pub fn Game.work(edit self, place: Place, job: Job) {
+  claim if fails { identical(self, old self) }
+
+  // Work touches only the limb that was named, and never makes fruit.
+  claim every other: Place {
+    other == place or @orchard.limb(other) == (old @orchard).limb(other)
+  }
+
+  claim @orchard.limb(place).tally.fruit_set() <= (old @orchard).limb(place).tally.fruit_set()
+
+  // Only a graft changes a limb's variety.
+  claim if succeeds {
+    @orchard.limb(place).variety
+      == if job is :graft(scion) { scion } else { (old @orchard).limb(place).variety }
+  }
+
+  // After June, it's too late to do anything for next year's buds.
+  claim if @month is not :march | :june {
+    every plot: Plot {
+      @orchard.trees[plot].has_same_spring_as((old @orchard).trees[plot])
+    }
+  }
+
   if not @month.allows(job) { fail Refusal.wrong_month }
 
   match job {
@@ -141,6 +163,30 @@ fn Game.pick(edit self, place: Place) {
 // Lets time pass until the next month in which there's something to decide.
 pub fn Game.advance(edit self) {
   require not @is_over()
+
+  // Fruit sets only in the bloom, and what's settled in June stands until the next spring.
+  claim if old @month is :march {
+    every plot: Plot, level: Level {
+      (old @orchard).may_bloom_into(
+        plot,
+        level,
+        (old self).sky(),
+        @orchard.trees[plot].limbs[level],
+      )
+    }
+  }
+
+  claim if old @month is :june | :august | :september {
+    every plot: Plot {
+      @orchard.trees[plot].has_same_spring_as((old @orchard).trees[plot])
+    }
+  }
+
+  claim if old @month is :october {
+    every plot: Plot {
+      @orchard.trees[plot] == (old @orchard).trees[plot].next_spring()
+    }
+  }
 
   match @month {
     :march => {

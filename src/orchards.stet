@@ -1,6 +1,6 @@
 // The twenty trees together, and the pollen that passes between them.
 import random
-import ./layout { Place, Plot, all_places, limbs_per_tree, tree_count }
+import ./layout { Level, Place, Plot, all_places, tree_count }
 import ./market { Sale }
 import ./tallies { Tally }
 import ./trees { Limb, Tree }
@@ -63,10 +63,31 @@ fn Orchard.gives_pollen(
     and @is_in_bloom(donor, day, sky)
 }
 
+// The spec's rule, in terms of its own: a compatible variety blooms within reach at the same time.
+pub spec fn Orchard.has_partner(self, plot: Plot, variety: Variety) -> Bool {
+  any donor in all_places {
+    is_partner(@trees[donor.plot].limbs[donor.level], donor.plot, variety, plot)
+  }
+}
+
+pub spec fn is_partner(donor: Limb, donor_plot: Int, variety: Variety, plot: Int) -> Bool {
+  variety.accepts(donor.variety)
+    and donor.tally.blossoms > 0
+    and -1 <= donor_plot / 5 - plot / 5 <= 1
+    and -1 <= donor_plot % 5 - plot % 5 <= 1
+    and max(variety.opens, donor.variety.opens) <= min(variety.closes, donor.variety.closes)
+}
+
 // On how many days of its bloom a variety would get pollen, if it grew on that tree.
 pub fn Orchard.pollen_days(self, plot: Plot, variety: Variety, sky: Weather) -> Int {
+  claim 0 <= result <= variety.bloom_days()
+  claim if result > 0 { @has_partner(plot, variety) }
+
   var days = 0
   for day in variety.opens..variety.closes + 1 {
+    invariant 0 <= days <= day - variety.opens
+    invariant if days > 0 { @has_partner(plot, variety) }
+
     if all_places.any(donor => @gives_pollen(donor, plot, variety, day, sky)) { days += 1 }
   }
 
@@ -93,35 +114,66 @@ pub fn Orchard.in_full_bloom(self) -> Orchard {
   imagined
 }
 
-fn Orchard.limb_after_bloom(self, place: Place, sky: Weather) -> Limb {
-  limb = @limb(place)
-  frost_loss = sky.frost_loss(limb.variety, place.height())
-  cover = @pollen_cover(place.plot, limb.variety, sky)
+// What the bloom may make of one limb.
+pub spec fn Orchard.may_bloom_into(
+  self,
+  plot: Plot,
+  level: Level,
+  sky: Weather,
+  after: Limb,
+) -> Bool {
+  after.variety == @trees[plot].limbs[level].variety
+    and (after.tally.fruit_set() == 0 or @has_partner(plot, after.variety))
+    and (after.tally.fruit_set() == 0 or sky.frost != some(weather.black_frost))
+}
+
+fn Orchard.limb_after_bloom(self, plot: Plot, level: Level, sky: Weather) -> Limb {
+  claim @may_bloom_into(plot, level, sky, result)
+
+  limb = @trees[plot].limbs[level]
+  frost_loss = sky.frost_loss(limb.variety, Place { plot, level }.height())
+  cover = @pollen_cover(plot, limb.variety, sky)
   Limb { ..limb, tally: Tally.after_bloom(limb.tally.blossoms, frost_loss, cover) }
 }
 
+fn Orchard.tree_after_bloom(self, plot: Plot, sky: Weather) -> Tree {
+  claim every level: Level { @may_bloom_into(plot, level, sky, result.limbs[level]) }
+
+  limbs = [
+    @limb_after_bloom(plot, 0, sky),
+    @limb_after_bloom(plot, 1, sky),
+    @limb_after_bloom(plot, 2, sky),
+  ]
+  Tree { ..@trees[plot], limbs }
+}
+
 pub fn Orchard.after_bloom(self, sky: Weather) -> Orchard {
-  var next = copy self
-  for plot in 0..tree_count {
-    for level in 0..limbs_per_tree {
-      next.trees[plot].limbs[level] = @limb_after_bloom(Place { plot, level }, sky)
-    }
+  claim every plot: Plot, level: Level {
+    @may_bloom_into(plot, level, sky, result.trees[plot].limbs[level])
   }
 
-  next
+  Orchard { trees: List.filled_by(tree_count, plot => @tree_after_bloom(plot, sky)) }
 }
 
 pub fn Orchard.swell(edit self, spell: trees.Spell) {
+  claim every plot: Plot { @trees[plot].has_same_spring_as((old @trees)[plot]) }
+
   for edit tree in @trees { tree.swell(spell) }
 }
 
 pub fn Orchard.drop_windfalls(edit self, sky: Weather) {
+  claim every plot: Plot { @trees[plot].has_same_spring_as((old @trees)[plot]) }
+
   for place in all_places {
+    invariant every plot: Plot { @trees[plot].has_same_spring_as((old @trees)[plot]) }
+
     edit tally = @trees[place.plot].limbs[place.level].tally
     tally.remove(tally.hanging * sky.gale_loss(place.height()) / 100, :windfall)
   }
 }
 
 pub fn Orchard.pass_winter(edit self) {
+  claim every plot: Plot { @trees[plot] == (old @trees)[plot].next_spring() }
+
   for edit tree in @trees { tree = tree.next_spring() }
 }

@@ -81,6 +81,12 @@ fn buds_after_load(variety: Variety, load: Size) -> Count {
 }
 
 pub fn Tree.next_spring(self) -> Tree {
+  claim every level: Level {
+    result.limbs[level].variety == @limbs[level].variety
+      and result.limbs[level].tally.blossoms == @next_buds(level)
+      and result.limbs[level].tally.fruit_set() == 0
+  }
+
   Tree { strength: @strength, limbs: [@wintered(0), @wintered(1), @wintered(2)] }
 }
 
@@ -88,6 +94,22 @@ fn Tree.wintered(self, level: Level) -> Limb {
   limb = @limbs[level]
   growth: Growth = if limb.growth is :scion { :young } else { :grown }
   Limb { variety: limb.variety, growth, tally: Tally(@next_buds(level)) }
+}
+
+// Whether two trees agree on all that's settled by the end of June.
+pub spec fn Tree.has_same_spring_as(self, other: Tree) -> Bool {
+  @strength == other.strength and every level in 0..limbs_per_tree {
+    @limbs[level].variety == other.limbs[level].variety
+      and @limbs[level].growth == other.limbs[level].growth
+      and @limbs[level].tally.fruit_set() == other.limbs[level].tally.fruit_set()
+      and @limbs[level].tally.thinned_early == other.limbs[level].tally.thinned_early
+  }
+}
+
+pub proof fn buds_are_settled_in_june(tree: Tree, later: Tree, level: Level) {
+  require later.has_same_spring_as(tree)
+
+  claim later.next_buds(level) == tree.next_buds(level)
 }
 
 pub proof fn heavier_crops_never_make_more_buds(light: Tree, heavy: Tree, level: Level) {
