@@ -33,14 +33,19 @@ pub fn summary(game: Game) -> Text {
       weather_words(page.sky),
       page.orchard.total(limb => limb.tally.fruit_set()).with_commas(),
       "{page.market.price_level()}%",
-      pounds(page.orchard.sales().sum(sale => sale.profit())),
+      pounds(page.profit()),
       "{page.good_kilos().with_commas().pad_start(5)} {harvest_bar(page.good_kilos())}",
     ])
   }
 
   key = "The line marks a good year's {good_year_kilos.with_commas()} kg. It takes "
     + "{games.good_years_to_restore} in a row, and your run is {games.good_run(game.pages)}."
-  "{columns(rows, "rlrrr")}\n{paragraph(key)}"
+  "{columns(rows, "rlrrr")}\n{paragraph(key)}\n{paragraph(accounts(game, pages))}"
+}
+
+fn accounts(game: Game, pages: [Page]) -> Text {
+  "You began with {pounds(games.starting_pence)}, cleared {pounds(pages.sum(page => page.profit()))} "
+    + "and spent {pounds(game.grafts_made * games.graft_pence)} on grafts, which leaves {pounds(game.pence)}."
 }
 
 fn weather_words(sky: weather.Weather) -> Text {

@@ -77,3 +77,18 @@ test "a page that isn't written yet is refused" {
   expect each(year_page(three_years(), year), stories(three_years(), [b2_top], year))
     .starts_with("There's no page")
 }
+
+test "the accounts add up, even if one limb is grafted twice in a month" {
+  var game = Game(2)
+  game.work(a1_bottom, :graft(:cox))
+  game.work(a1_bottom, :graft(:grieve))
+  game.advance()
+  game.work_on_b2(:thin(210))
+  while game.month is not :september { game.advance() }
+  game.work(b2_top, :pick)  // 210 apples of 135 g at 42p a kilo is £11.90, less £2.10.
+  expect summary(game)
+    .replace("\n", " ")
+    .ends_with(
+      "You began with £150.00, cleared £9.80 and spent £60.00 on grafts, which leaves £99.80."
+    )
+}

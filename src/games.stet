@@ -49,6 +49,8 @@ pub data Page { year: Int, sky: Weather, market: Market, orchard: Orchard }
 
 pub fn Page.good_kilos(self) -> Int { @orchard.sales().sum(sale => sale.good_grams()) / 1000 }
 
+pub fn Page.profit(self) -> Int { @orchard.sales().sum(sale => sale.profit()) }
+
 pub fn Page.is_good(self) -> Bool { @good_kilos() >= good_year_kilos }
 
 pub type Game {
@@ -56,6 +58,7 @@ pub type Game {
   pub readonly month: Month = :march,
   pub readonly hours: Size = Month.march.hours,
   pub readonly pence: Int = starting_pence,
+  pub readonly grafts_made: Size = 0,
   pub readonly orchard: Orchard,
   pub readonly market: Market = Market { valley_crop: 0 },  // In March, it's still last year's.
   pub readonly pages: List<Page> = [],
@@ -117,6 +120,17 @@ pub fn Game.work(edit self, place: Place, job: Job) {
     }
   }
 
+  // Cash moves only for a graft, or by a sale that's made at the price on offer and written down.
+  claim if succeeds {
+    match job {
+      :graft(_) => @pence == old @pence - graft_pence and @grafts_made == old @grafts_made + 1
+      :thin(_) => @pence == old @pence
+      :pick => @orchard.limb(place).sale is some(sale)
+        and sale == (old self).offer(place)
+        and @pence == old @pence + sale.profit()
+    }
+  }
+
   if not @month.allows(job) { fail Refusal.wrong_month }
 
   match job {
@@ -133,6 +147,7 @@ fn Game.graft(edit self, place: Place, variety: Variety) {
 
   @hours -= graft_hours
   @pence -= graft_pence
+  @grafts_made += 1
   @orchard.trees[place.plot].graft(place.level, variety)
 }
 
@@ -163,6 +178,8 @@ fn Game.pick(edit self, place: Place) {
 // Lets time pass until the next month in which there's something to decide.
 pub fn Game.advance(edit self) {
   require not @is_over()
+
+  claim @pence == old @pence
 
   // Fruit sets only in the bloom, and what's settled in June stands until the next spring.
   claim if old @month is :march {
