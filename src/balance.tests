@@ -61,3 +61,9 @@ test "better care earns more" {
   players = [Player {}, Player { thins_in: [:august] }, Player { thins_in: [:june] }, thorough]
   expect players.map(player => player.play(seed).pence).is_sorted()
 }
+
+test "the orchard is restored by its first four harvests in a row of 1,300 kg" {
+  game = thorough.play(each(0..8))
+  marks = game.pages.map(page => if page.good_kilos() >= 1300 { "+" } else { "-" }).join("")
+  expect game.restored_in() == marks.find_bytes("++++").map(at => at + 4)
+}

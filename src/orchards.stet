@@ -123,6 +123,7 @@ pub spec fn Orchard.may_bloom_into(
   after: Limb,
 ) -> Bool {
   after.variety == @trees[plot].limbs[level].variety
+    and after.growth == @trees[plot].limbs[level].growth
     and (after.tally.fruit_set() == 0 or @has_partner(plot, after.variety))
     and (after.tally.fruit_set() == 0 or sky.frost != some(weather.black_frost))
 }
@@ -176,4 +177,13 @@ pub fn Orchard.pass_winter(edit self) {
   claim every plot: Plot { @trees[plot] == (old @trees)[plot].next_spring() }
 
   for edit tree in @trees { tree = tree.next_spring() }
+}
+
+// Whatever state the trees were in, they're all set for a full bloom the next spring.
+pub proof fn a_black_frost_puts_every_tree_in_step(orchard: Orchard, sky: Weather, place: Place) {
+  require sky.frost == some(weather.black_frost)
+
+  spec limb = orchard.limb(place)
+  claim orchard.after_bloom(sky).trees[place.plot].next_buds(place.level)
+    == if limb.growth is :scion { limb.variety.full_buds / 2 } else { limb.variety.full_buds }
 }

@@ -1,0 +1,111 @@
+// Whole games of random work, checked against the spec's words and not against the code's helpers.
+import random
+import ./books
+import ./games { Game, Job, Page }
+import ./layout { Place, all_places }
+import ./news
+import ./screens
+import ./varieties { Variety }
+
+// Plays a whole lease, and calls `inspect` at the end of each month's work.
+fn play_at_random(seed: Int, inspect: fn(Game)) -> Game {
+  var game = Game(seed), rng = random.new(seed)
+  while not game.is_over() {
+    for _ in 0..rng.below(120) {
+      variety = Variety.all[rng.below(Variety.all.size)]
+      jobs = [Job.graft(variety), Job.thin(100 * rng.below(4)), Job.pick]
+      game.work(all_places[rng.below(60)], jobs[rng.below(3)]) catch _ {}
+    }
+
+    inspect(game)
+    game.advance()
+  }
+
+  game
+}
+
+fn suits(donor: Variety, variety: Variety) -> Bool {
+  pair = [donor.name, variety.name].sorted()
+  donor != variety and donor != :bramley and pair != ["cox", "laxton"]
+}
+
+fn are_neighbors(one: Place, other: Place) -> Bool {
+  [0, 1].all(at => (Int(one.label()[at]) - Int(other.label()[at])).abs() <= 1)
+}
+
+fn live_blossoms(page: Page, place: Place, day: Int) -> Int {
+  limb = page.orchard.limb(place)
+  if day < limb.variety.opens or day > limb.variety.closes { return 0 }
+  if page.sky.frost is some(frost) and day >= frost.night {
+    return limb.tally.blossoms - limb.tally.frosted
+  }
+
+  limb.tally.blossoms
+}
+
+fn expected_set(page: Page, place: Place) -> Int {
+  limb = page.orchard.limb(place)
+  var days = 0, served = 0
+  for day in limb.variety.opens..=limb.variety.closes {
+    days += 1
+    has_pollen = all_places.any(donor => {
+      suits(page.orchard.limb(donor).variety, limb.variety)
+        and live_blossoms(page, donor, day) >= 10
+        and are_neighbors(place, donor)
+    })
+
+    if has_pollen { served += 1 }
+  }
+
+  (limb.tally.blossoms - limb.tally.frosted) * (100 * served / days) / 100
+}
+
+test "each limb sets exactly the fruit that its pollen allows" {
+  for page in play_at_random(each(0..6), _ => {}).pages {
+    for place in all_places {
+      expect page.orchard.limb(place).tally.fruit_set() == expected_set(page, place)
+    }
+  }
+}
+
+test "the books account for every penny, and every apple that was sold" {
+  _ = play_at_random(each(0..20), game => {
+    var pence = 15_000 - 3000 * game.grafts_made
+    for page in game.pages + [game.open_page()] {
+      for place in all_places {
+        limb = page.orchard.limb(place)
+        expect limb.tally.picked == (limb.sale?.apples else 0)
+        sale = limb.sale else continue
+        pence += sale.apples * sale.grams_each * sale.pence_per_kilo / 1000 - sale.apples
+      }
+    }
+
+    expect game.pence == pence
+  })
+}
+
+test "no tree ever gives more fruit than it has sap for" {
+  for page in play_at_random(each(0..20), _ => {}).pages {
+    for tree in page.orchard.trees {
+      expect tree.limbs.sum(limb => limb.sale?.grams() else 0) <= 300 * tree.strength
+    }
+  }
+}
+
+test "every screen fits in 80 columns, in every month" {
+  last = play_at_random(each(0..3), game => {
+    shown = [
+      news.of_month(game),
+      screens.look(game, all_places),
+      screens.pollen(game.orchard, none),
+      screens.prices(game),
+      screens.catalog(),
+      books.summary(game),
+      books.year_page(game, game.year()),
+      books.stories(game, all_places, none),
+    ]
+    for line in shown.join("\n").lines() { expect line.char_count() <= 80 }
+  })
+
+  expect news.of_month(last).lines().all(line => line.char_count() <= 80)
+}
