@@ -15,3 +15,23 @@
 5. One black frost puts every tree in step.
 6. The same fruit never fetches less in a leaner year.
 7. The books account for every blossom on every limb, and for every penny.
+
+## Other rules that a player would notice
+- A limb sets the share of its live blossom that matches the share of its days with pollen. A limb
+  with fewer than 10 live blossoms gives no pollen.
+- Bramley's pollen is sterile, and Cox and Laxton don't pollinate each other.
+- Half of all years have a frost. It harms any variety that has begun to flower, even one that has
+  finished. Each row up the slope, or limb up the tree, spares another quarter of the blossom.
+- Every game has one black frost, in year 3, 4 or 5, which kills the whole crop.
+- Two years in five have a gale between September and October. It takes 20% of the apples from the
+  lowest limbs, and 70% from the highest.
+- A graft costs £30 and 5 of March's 30 hours, and the old limb's buds are lost. It has no blossom
+  that year, half in the next, and is then grown. Grafts always take.
+- Buds and apple size follow the whole tree's load, and not the limb's.
+- June and August have 80 hours each. An hour thins up to 50 apples from one limb.
+- An order for many limbs does what it can, in the order given, and says what it left.
+- A limb is picked whole, and only if its apples pay the pickers. Apples under 105 g go for cider,
+  and don't count toward a good year.
+- Skipping ahead stops in October if paying fruit still hangs, and leaving it takes a second `next`.
+- Play goes on after the orchard is restored, and a poor year afterward doesn't undo it.
+- In `book`, a number at the end is a year, and not a row.

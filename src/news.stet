@@ -56,7 +56,7 @@ fn last_harvest(game: Game) -> Text {
     game.pages.last() else return "Frost took last year's crop, and every tree is thick with buds."
   run = games.good_run(game.pages)
   verdict = if game.restored_in() == page.year {
-    "That's {run} good years running. THE ORCHARD IS RESTORED!"
+    "That's {run} good years running.\n\nTHE ORCHARD IS RESTORED! Now see what it can earn."
   } else if run > 0 {
     "That's {counted(run, "good year")} running."
   } else {

@@ -25,6 +25,7 @@ next
 MOVES
 done | "$PROGRAM" --seed 2 > out
 expect_text 'BLACK FROST'
+expect_text 'THE ORCHARD IS RESTORED!'
 expect_text 'You restored the orchard in year'
 
 # Bytes that aren't text, and a very long line, don't end the game.
