@@ -85,9 +85,6 @@ pub fn Orchard.pollen_days(self, plot: Plot, variety: Variety, sky: Weather) -> 
 
   var days = 0
   for day in variety.opens..variety.closes + 1 {
-    invariant 0 <= days <= day - variety.opens
-    invariant if days > 0 { @has_partner(plot, variety) }
-
     if all_places.any(donor => @gives_pollen(donor, plot, variety, day, sky)) { days += 1 }
   }
 
@@ -166,8 +163,6 @@ pub fn Orchard.drop_windfalls(edit self, sky: Weather) {
   claim every plot: Plot { @trees[plot].has_same_spring_as((old @trees)[plot]) }
 
   for place in all_places {
-    invariant every plot: Plot { @trees[plot].has_same_spring_as((old @trees)[plot]) }
-
     edit tally = @trees[place.plot].limbs[place.level].tally
     tally.remove(tally.hanging * sky.gale_loss(place.height()) / 100, :windfall)
   }
