@@ -2,6 +2,7 @@
 import ./layout { Level, Place, Plot, all_places }
 import ./market { Market, Sale }
 import ./orchards { Orchard }
+import ./rules/jobs
 import ./tallies
 import ./varieties { Count, Variety }
 import ./weather { Weather }
@@ -90,6 +91,10 @@ pub fn Game.open_page(self) -> Page {
 
 // What a limb's apples would fetch today.
 pub fn Game.offer(self, place: Place) -> Sale {
+  spec tree = @orchard.trees[place.plot]
+  claim result.apples == tree.limbs[place.level].tally.hanging
+  claim result.grams_each == tree.apple_grams
+
   limb = @orchard.limb(place)
   @market.offer(limb.variety, limb.tally.hanging, @orchard.trees[place.plot].apple_grams)
 }
@@ -98,7 +103,10 @@ pub fn Game.offer(self, place: Place) -> Sale {
 pub fn Game.profit_on_trees(self) -> Int { all_places.sum(place => max(@offer(place).profit(), 0)) }
 
 pub fn Game.work(edit self, place: Place, job: Job) {
+  // A job is either refused for a true reason, and changes nothing, or carried out as it was asked.
+  claim if jobs.refusal(old self, place, job) is some(reason) { fails reason } else { succeeds }
   claim if fails { identical(self, old self) }
+  claim if succeeds { jobs.is_carried_out(old self, self, place, job) }
 
   // Work touches only the limb that was named, and never makes fruit.
   claim every other: Place {
@@ -106,6 +114,13 @@ pub fn Game.work(edit self, place: Place, job: Job) {
   }
 
   claim @orchard.limb(place).tally.fruit_set() <= (old @orchard).limb(place).tally.fruit_set()
+
+  // It takes no time, so it can't move the prices, the finished pages or the apples' weight.
+  claim @seed == old @seed, @month == old @month, @market == old @market, @pages == old @pages
+  claim every plot: Plot {
+    @orchard.trees[plot].strength == (old @orchard).trees[plot].strength
+      and @orchard.trees[plot].apple_grams == (old @orchard).trees[plot].apple_grams
+  }
 
   // Only a graft changes a limb's variety.
   claim if succeeds {

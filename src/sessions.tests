@@ -57,3 +57,11 @@ test "limbs that needed nothing are mentioned only if no others were worked" {
   expect session.say("next; thin a1").starts_with("Left 3 limbs alone")
   expect not session.say("thin a1 b1").contains("Left")
 }
+
+test "a limb is thinned to the number that's typed, and that's early only in June" {
+  var session = Session(2)
+  _ = session.say("next; thin b2.3 to 301; next; thin b2.3 to 150")
+  tally = session.game.orchard.trees[6].limbs[2].tally
+  expect (tally.thinned_early, tally.thinned_late, tally.hanging) == (179, 151, 150)
+  expect session.game.hours == 76
+}
