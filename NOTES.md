@@ -27,7 +27,8 @@
   lowest limbs, and 70% from the highest.
 - A graft costs £30 and 5 of March's 30 hours, and the old limb's buds are lost. It has no blossom
   that year, half in the next, and is then grown. Grafts always take.
-- Buds and apple size follow the whole tree's load, and not the limb's.
+- Buds and apple size follow the whole tree's load, and not the limb's. However heavy the load, a
+  limb still makes 4% of its buds, so thinning a glut a little may win none back.
 - June and August have 80 hours each. An hour thins up to 50 apples from one limb.
 - An order for many limbs does what it can, in the order given, and says what it left.
 - A limb is picked whole, and only if its apples pay the pickers. Apples under 105 g go for cider,

@@ -67,7 +67,11 @@ pub fn Tally.remove(edit self, apples: Count, fate: Fate) {
 pub fn Tally.fruit_set(self) -> Int { @thinned_early + @midsummer_crop() }
 
 // The apples that hang through July, while the tree forms next year's buds.
-pub fn Tally.midsummer_crop(self) -> Int { @thinned_late + @windfalls + @picked + @hanging }
+pub fn Tally.midsummer_crop(self) -> Int {
+  claim result == @blossoms - @unopened - @frosted - @unpollinated - @thinned_early
+
+  @thinned_late + @windfalls + @picked + @hanging
+}
 
 test "each blossom ends up in one column" {
   var tally = Tally.after_bloom(600, 25, 80)

@@ -40,7 +40,15 @@ pub fn Tree.blossoms(self) -> Int { @limbs.sum(limb => limb.tally.blossoms) }
 
 pub fn Tree.hanging(self) -> Int { @limbs.sum(limb => limb.tally.hanging) }
 
-pub fn Tree.midsummer_crop(self) -> Int { @limbs.sum(limb => limb.tally.midsummer_crop()) }
+pub fn Tree.midsummer_crop(self) -> Int {
+  // Every limb's apples count, so a glut on the old limbs costs a graft its buds too.
+  claim result
+    == @limbs[0].tally.midsummer_crop()
+      + @limbs[1].tally.midsummer_crop()
+      + @limbs[2].tally.midsummer_crop()
+
+  @limbs.sum(limb => limb.tally.midsummer_crop())
+}
 
 // That many apples, as a percentage of a comfortable crop.
 pub fn Tree.load_of(self, apples: Int) -> Int { apples * 100 / @strength }
@@ -119,6 +127,74 @@ pub proof fn heavier_crops_never_make_more_buds(light: Tree, heavy: Tree, level:
   require light.midsummer_crop() <= heavy.midsummer_crop()
 
   claim light.next_buds(level) >= heavy.next_buds(level)
+
+  loads_follow_crops(light, light.midsummer_crop(), heavy.midsummer_crop())
+  buds_follow_loads(
+    light.limbs[level].variety,
+    light.load_of(light.midsummer_crop()),
+    heavy.load_of(heavy.midsummer_crop()),
+  )
+}
+
+// The buds that a limb would make after a year of rest.
+pub spec fn Limb.most_next_buds(self) -> Int {
+  if @growth is :scion { @variety.full_buds / 2 } else { @variety.full_buds }
+}
+
+// Loads are rounded, so it can take 3 points of load to show, which is at most 23 apples.
+pub proof fn heavier_crops_make_fewer_buds(light: Tree, heavy: Tree, level: Level) {
+  require light.strength == heavy.strength
+  require light.limbs[level].variety == heavy.limbs[level].variety
+  require light.limbs[level].growth == heavy.limbs[level].growth
+  require light.midsummer_crop() + 23 <= heavy.midsummer_crop()
+
+  // That goes on until the limb is down to its last 4%.
+  claim heavy.next_buds(level) < light.next_buds(level)
+    or 25 * light.next_buds(level) <= light.limbs[level].most_next_buds()
+
+  loads_follow_crops(light, light.midsummer_crop(), heavy.midsummer_crop())
+  buds_follow_loads(
+    light.limbs[level].variety,
+    light.load_of(light.midsummer_crop()),
+    heavy.load_of(heavy.midsummer_crop()),
+  )
+}
+
+proof fn loads_follow_crops(tree: Tree, light: Int, heavy: Int) {
+  require 0 <= light <= heavy <= 1800
+
+  claim tree.load_of(light) <= tree.load_of(heavy)
+  claim if light + 23 <= heavy { tree.load_of(light) + 3 <= tree.load_of(heavy) }
+}
+
+proof fn buds_follow_loads(variety: Variety, light: Int, heavy: Int) {
+  require 0 <= light <= heavy <= 400
+
+  spec more = buds_after_load(variety, light)
+  spec fewer = buds_after_load(variety, heavy)
+  claim fewer <= more
+  claim if light + 3 <= heavy { fewer + 2 <= more or 25 * more <= variety.full_buds }
+
+  cases variety
+}
+
+pub proof fn a_heavy_crop_suppresses_buds(tree: Tree, level: Level) {
+  spec crop = tree.midsummer_crop()
+  spec limb = tree.limbs[level]
+
+  // Twice a comfortable crop leaves even the steadiest variety about a third of its buds.
+  claim if crop >= 2 * tree.strength { 100 * tree.next_buds(level) <= 34 * limb.most_next_buds() }
+
+  // It leaves the old varieties almost none.
+  claim if crop >= 2 * tree.strength and limb.variety is :miller | :bramley | :laxton {
+    25 * tree.next_buds(level) <= limb.most_next_buds()
+  }
+}
+
+pub proof fn a_comfortable_crop_spares_buds(tree: Tree, level: Level) {
+  require tree.midsummer_crop() <= tree.strength
+
+  claim 100 * tree.next_buds(level) >= 40 * tree.limbs[level].most_next_buds()
 }
 
 pub proof fn no_crop_ruins_a_limb(tree: Tree, level: Level) { claim tree.next_buds(level) > 0 }
