@@ -20,6 +20,11 @@ pub const all_places: List<Place> = List.filled_by(tree_count * limbs_per_tree, 
   Place { plot: index / limbs_per_tree, level: index % limbs_per_tree }
 })
 
+pub proof fn every_limb_is_listed() {
+  claim all_places.size == 60
+  claim every plot: Plot, level: Level { all_places[3 * plot + level] == Place { plot, level } }
+}
+
 pub fn row_of(plot: Plot) -> Int { plot / columns }
 
 pub fn column_of(plot: Plot) -> Int { plot % columns }

@@ -2,6 +2,7 @@
 import random
 import ./layout { Level, Place, Plot, all_places, tree_count }
 import ./market { Sale }
+import ./rules/pollen
 import ./tallies { Tally }
 import ./trees { Limb, Tree }
 import ./varieties { Variety }
@@ -44,6 +45,8 @@ pub fn Orchard.sales(self) -> List<Sale> { all_places.filter_map(place => @limb(
 
 // Whether the bees visit a limb on that day in May.
 pub fn Orchard.is_in_bloom(self, place: Place, day: Int, sky: Weather) -> Bool {
+  claim result == (pollen.live(self, place.plot, place.level, day, sky) >= 10)
+
   limb = @limb(place)
   has_frozen = sky.frost is some(frost) and frost.night <= day
   loss = if has_frozen { sky.frost_loss(limb.variety, place.height()) } else { 0 }
@@ -63,32 +66,25 @@ fn Orchard.gives_pollen(
     and @is_in_bloom(donor, day, sky)
 }
 
-// The spec's rule, in terms of its own: a compatible variety blooms within reach at the same time.
-pub spec fn Orchard.has_partner(self, plot: Plot, variety: Variety) -> Bool {
-  any donor in all_places {
-    is_partner(@trees[donor.plot].limbs[donor.level], donor.plot, variety, plot)
-  }
-}
-
-pub spec fn is_partner(donor: Limb, donor_plot: Int, variety: Variety, plot: Int) -> Bool {
-  variety.accepts(donor.variety)
-    and donor.tally.blossoms > 0
-    and -1 <= donor_plot / 5 - plot / 5 <= 1
-    and -1 <= donor_plot % 5 - plot % 5 <= 1
-    and max(variety.opens, donor.variety.opens) <= min(variety.closes, donor.variety.closes)
-}
-
 // On how many days of its bloom a variety would get pollen, if it grew on that tree.
 pub fn Orchard.pollen_days(self, plot: Plot, variety: Variety, sky: Weather) -> Int {
   claim 0 <= result <= variety.bloom_days()
-  claim if result > 0 { @has_partner(plot, variety) }
+  claim result == pollen.days_with_pollen(self, plot, variety, sky)
+  claim (result > 0) == pollen.has_partner(self, plot, variety, sky)
 
   var days = 0
   for day in variety.opens..variety.closes + 1 {
-    if all_places.any(donor => @gives_pollen(donor, plot, variety, day, sky)) { days += 1 }
+    if @has_pollen(plot, variety, day, sky) { days += 1 }
   }
 
   days
+}
+
+fn Orchard.has_pollen(self, plot: Plot, variety: Variety, day: Int, sky: Weather) -> Bool {
+  claim result == pollen.has_pollen(self, plot, variety, day, sky)
+
+  proof layout.every_limb_is_listed()
+  all_places.any(donor => @gives_pollen(donor, plot, variety, day, sky))
 }
 
 pub fn Orchard.pollen_cover(self, plot: Plot, variety: Variety, sky: Weather) -> Percent {
@@ -119,9 +115,8 @@ pub spec fn Orchard.may_bloom_into(
   sky: Weather,
   after: Limb,
 ) -> Bool {
-  after.variety == @trees[plot].limbs[level].variety
-    and after.growth == @trees[plot].limbs[level].growth
-    and (after.tally.fruit_set() == 0 or @has_partner(plot, after.variety))
+  pollen.blooms_into(self, plot, level, sky, after)
+    and (after.tally.fruit_set() == 0 or pollen.has_partner(self, plot, after.variety, sky))
     and (after.tally.fruit_set() == 0 or sky.frost != some(weather.black_frost))
 }
 
