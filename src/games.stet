@@ -3,6 +3,7 @@ import ./layout { Level, Place, Plot, all_places }
 import ./market { Market, Sale }
 import ./orchards { Orchard }
 import ./rules/jobs
+import ./rules/ledger
 import ./tallies
 import ./varieties { Count, Variety }
 import ./weather { Weather }
@@ -65,6 +66,10 @@ pub type Game {
   pub readonly pages: List<Page> = [],
 }
   claim @pence >= 0
+  claim ledger.records_every_picking(@orchard)
+  claim every page in @pages { ledger.records_every_picking(page.orchard) }
+  claim @month is :september | :october or ledger.has_no_sales(@orchard)
+  claim every method { ledger.keeps_the_books(old self, self) }
 
 pub fn Game.new(seed: Int) -> Game { Game { seed, orchard: Orchard(seed) } }
 
@@ -156,6 +161,8 @@ pub fn Game.work(edit self, place: Place, job: Job) {
 }
 
 fn Game.graft(edit self, place: Place, variety: Variety) {
+  proved require @month is :march
+
   if @orchard.limb(place).variety == variety { fail Refusal.same_variety }
   if @hours < graft_hours { fail Refusal.no_hours }
   if @pence < graft_pence { fail Refusal.no_money }
@@ -180,6 +187,8 @@ fn Game.thin(edit self, place: Place, keep: Count) {
 }
 
 fn Game.pick(edit self, place: Place) {
+  proved require @month is :september | :october
+
   sale = @offer(place)
   if sale.apples == 0 { fail Refusal.nothing_to_pick }
   if sale.profit() <= 0 { fail Refusal.not_worth_picking }
@@ -194,7 +203,22 @@ fn Game.pick(edit self, place: Place) {
 pub fn Game.advance(edit self) {
   require not @is_over()
 
-  claim @pence == old @pence
+  claim @seed == old @seed, @pence == old @pence, @grafts_made == old @grafts_made
+
+  // A page is finished only when October ends, and is the year just as it then stood.
+  claim if old @month is :october {
+    @pages
+      == old @pages + [
+        Page {
+          year: (old @pages).size + 1,
+          sky: weather.of_year(@seed, (old @pages).size + 1),
+          market: old @market,
+          orchard: old @orchard,
+        },
+      ]
+  } else {
+    @pages == old @pages
+  }
 
   // Fruit sets only in the bloom, and what's settled in June stands until the next spring.
   claim if old @month is :march {
@@ -220,10 +244,11 @@ pub fn Game.advance(edit self) {
     }
   }
 
+  sky = @sky()
   match @month {
     :march => {
-      @orchard = @orchard.after_bloom(@sky())
-      @market = @market.next_year(@sky())
+      @orchard = @orchard.after_bloom(sky)
+      @market = @market.next_year(sky)
       @month = :june
     }
     :june => {
@@ -236,7 +261,7 @@ pub fn Game.advance(edit self) {
     }
     :september => {
       @orchard.swell(:autumn)
-      @orchard.drop_windfalls(@sky())
+      @orchard.drop_windfalls(sky)
       @month = :october
     }
     :october => {

@@ -3,6 +3,7 @@ import random
 import ./layout { Level, Place, Plot, all_places, tree_count }
 import ./market { Sale }
 import ./rules/pollen
+import ./rules/seasons
 import ./tallies { Tally }
 import ./trees { Limb, Tree }
 import ./varieties { Variety }
@@ -150,14 +151,32 @@ pub fn Orchard.after_bloom(self, sky: Weather) -> Orchard {
 
 pub fn Orchard.swell(edit self, spell: trees.Spell) {
   claim every plot: Plot { @trees[plot].has_same_spring_as((old @trees)[plot]) }
+  claim every plot: Plot { @trees[plot].limbs == (old @trees)[plot].limbs }
 
   for edit tree in @trees { tree.swell(spell) }
 }
 
 pub fn Orchard.drop_windfalls(edit self, sky: Weather) {
   claim every plot: Plot { @trees[plot].has_same_spring_as((old @trees)[plot]) }
+  claim every plot: Plot { @trees[plot].apple_grams == (old @trees)[plot].apple_grams }
+  claim every plot: Plot, level: Level {
+    seasons.is_shaken(
+      (old @trees)[plot].limbs[level],
+      @trees[plot].limbs[level],
+      seasons.gale_percent(plot, level, sky),
+    )
+  }
 
-  for place in all_places {
+  proof layout.every_limb_is_listed()
+  for at, place in all_places {
+    invariant every plot: Plot, level: Level {
+      seasons.is_shaken(
+        (old @trees)[plot].limbs[level],
+        @trees[plot].limbs[level],
+        if 3 * plot + level < at { seasons.gale_percent(plot, level, sky) } else { 0 },
+      )
+    }
+
     edit tally = @trees[place.plot].limbs[place.level].tally
     tally.remove(tally.hanging * sky.gale_loss(place.height()) / 100, :windfall)
   }

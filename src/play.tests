@@ -84,6 +84,19 @@ test "the books account for every penny, and every apple that was sold" {
   })
 }
 
+test "a finished year reads the same for the rest of the game" {
+  var first_printed = List<Text>()
+  _ = play_at_random(each(0..2), game => {
+    for year in 1..game.year() {
+      printed = books.year_page(game, year) + books.stories(game, all_places[15..24], year)
+      if year > first_printed.size { first_printed.push(printed) }
+      expect printed == first_printed[year - 1]
+    }
+  })
+
+  expect first_printed.size == 11
+}
+
 test "no tree ever gives more fruit than it has sap for" {
   for page in play_at_random(each(0..20), _ => {}).pages {
     for tree in page.orchard.trees {

@@ -4,9 +4,9 @@
 import ../games { Game, Job, Month, Refusal }
 import ../layout { Place }
 import ../market { Sale }
-import ../tallies { Tally }
 import ../trees { Limb }
 import ../varieties { Variety }
+import ./seasons
 
 // What a sale brings in, after a penny an apple for the pickers.
 pub spec fn cleared(sale: Sale) -> Int {
@@ -58,7 +58,7 @@ spec fn is_grafted(limb: Limb, scion: Variety) -> Bool {
 spec fn is_thinned(was: Limb, now: Limb, apples: Int, month: Month) -> Bool {
   early = if month is :june { apples } else { 0 }
   now == Limb { ..was, tally: now.tally }
-    and is_same_bloom(was.tally, now.tally)
+    and seasons.is_same_bloom(was.tally, now.tally)
     and now.tally.hanging == was.tally.hanging - apples
     and now.tally.thinned_early == was.tally.thinned_early + early
     and now.tally.thinned_late == was.tally.thinned_late + apples - early
@@ -67,17 +67,10 @@ spec fn is_thinned(was: Limb, now: Limb, apples: Int, month: Month) -> Bool {
 
 spec fn is_picked(was: Limb, now: Limb, sale: Sale) -> Bool {
   now == Limb { ..was, tally: now.tally, sale }
-    and is_same_bloom(was.tally, now.tally)
+    and seasons.is_same_bloom(was.tally, now.tally)
     and sale.apples == was.tally.hanging
     and now.tally.hanging == 0
     and now.tally.thinned_early == was.tally.thinned_early
     and now.tally.thinned_late == was.tally.thinned_late
     and now.tally.picked == was.tally.picked + sale.apples
-}
-
-spec fn is_same_bloom(was: Tally, now: Tally) -> Bool {
-  now.blossoms == was.blossoms
-    and now.unopened == was.unopened
-    and now.frosted == was.frosted
-    and now.unpollinated == was.unpollinated
 }
