@@ -51,7 +51,12 @@ pub data Page { year: Int, sky: Weather, market: Market, orchard: Orchard }
 
 pub fn Page.good_kilos(self) -> Int { @orchard.sales().sum(sale => sale.good_grams()) / 1000 }
 
-pub fn Page.profit(self) -> Int { @orchard.sales().sum(sale => sale.profit()) }
+pub fn Page.profit(self) -> Int {
+  claim result == ledger.earnings(@orchard)
+
+  proof ledger.sales_add_up(@orchard, all_places)
+  @orchard.sales().sum(sale => sale.profit())
+}
 
 pub fn Page.is_good(self) -> Bool { @good_kilos() >= good_year_kilos }
 
@@ -66,6 +71,14 @@ pub type Game {
   pub readonly pages: List<Page> = [],
 }
   claim @pence >= 0
+
+  // The books account for every penny.
+  claim @pence
+    == 15_000
+      - 3000 * @grafts_made
+      + @pages.sum(page => ledger.earnings(page.orchard))
+      + ledger.earnings(@orchard)
+
   claim ledger.records_every_picking(@orchard)
   claim every page in @pages { ledger.records_every_picking(page.orchard) }
   claim @month is :september | :october or ledger.has_no_sales(@orchard)
@@ -171,6 +184,7 @@ fn Game.graft(edit self, place: Place, variety: Variety) {
   @pence -= graft_pence
   @grafts_made += 1
   @orchard.trees[place.plot].graft(place.level, variety)
+  proof ledger.earnings_follow_sales(old @orchard, @orchard)
 }
 
 // If the month's hours run out partway, the limb is left with more than `keep`.
@@ -184,6 +198,7 @@ fn Game.thin(edit self, place: Place, keep: Count) {
   fate: tallies.Fate = if @month is :june { :thinned_early } else { :thinned_late }
   @hours -= hours
   @orchard.trees[place.plot].limbs[place.level].tally.remove(apples, fate)
+  proof ledger.earnings_follow_sales(old @orchard, @orchard)
 }
 
 fn Game.pick(edit self, place: Place) {
@@ -197,6 +212,7 @@ fn Game.pick(edit self, place: Place) {
   edit limb = @orchard.trees[place.plot].limbs[place.level]
   limb.tally.remove(sale.apples, :picked)
   limb.sale = sale
+  proof ledger.earnings_after_one_change(old @orchard, @orchard, place)
 }
 
 // Lets time pass until the next month in which there's something to decide.
@@ -272,6 +288,7 @@ pub fn Game.advance(edit self) {
   }
 
   @hours = @month.hours
+  proof ledger.earnings_follow_sales(old @orchard, @orchard)
 }
 
 // How many good years in a row the pages end with.

@@ -28,7 +28,15 @@ test "the first year's money buys five grafts" {
 }
 
 test "March has the hours for six grafts" {
-  var game = Game { ..Game(1), pence: 100_000 }
+  var game = Game(1)
+  while game.month != :march or game.pence < 7 * graft_pence {
+    for place in all_places {
+      game.work(place, :pick) catch _ {}
+    }
+
+    game.advance()
+  }
+
   for place in all_places[..6] { game.work(place, :graft(:grieve)) }
   expect game.work(all_places[6], :graft(:grieve)) fails :no_hours
 }

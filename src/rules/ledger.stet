@@ -1,8 +1,9 @@
 // What's written in the harvest books, and that it stays written.
 import ../games { Game }
-import ../layout { Level, Plot }
+import ../layout { Level, Place, Plot, all_places }
 import ../orchards { Orchard }
 import ../trees { Limb }
+import ./jobs
 
 // A limb is picked whole, and every apple that's picked is in its sale.
 spec fn is_written_down(limb: Limb) -> Bool {
@@ -27,4 +28,45 @@ pub spec fn keeps_the_books(before: Game, after: Game) -> Bool {
     sale = before.orchard.trees[plot].limbs[level].sale
     sale is none or same_year.trees[plot].limbs[level].sale == sale
   }
+}
+
+pub spec fn limb_earnings(orchard: Orchard, place: Place) -> Int {
+  sale = orchard.trees[place.plot].limbs[place.level].sale else return 0
+  jobs.cleared(sale)
+}
+
+// What one year's sales add up to.
+pub spec fn earnings(orchard: Orchard) -> Int {
+  opaque
+  all_places.sum(place => limb_earnings(orchard, place))
+}
+
+pub proof fn earnings_follow_sales(was: Orchard, now: Orchard) {
+  claim if has_no_sales(now) { earnings(now) == 0 }
+  claim if every plot: Plot, level: Level {
+    now.trees[plot].limbs[level].sale == was.trees[plot].limbs[level].sale
+  } {
+    earnings(now) == earnings(was)
+  }
+}
+
+pub proof fn earnings_after_one_change(was: Orchard, now: Orchard, changed: Place) {
+  require every place: Place {
+    place == changed or limb_earnings(now, place) == limb_earnings(was, place)
+  }
+
+  claim earnings(now) - earnings(was) == limb_earnings(now, changed) - limb_earnings(was, changed)
+
+  layout.every_limb_is_listed()
+  sum_differs_at(
+    all_places,
+    3 * changed.plot + changed.level,
+    place => limb_earnings(now, place),
+    place => limb_earnings(was, place),
+  )
+}
+
+pub proof fn sales_add_up(orchard: Orchard, places: [Place]) {
+  claim places.filter_map(place => orchard.limb(place).sale).sum(sale => jobs.cleared(sale))
+    == places.sum(place => limb_earnings(orchard, place))
 }
