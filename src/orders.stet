@@ -3,6 +3,7 @@ import ./commands { Order }
 import ./games { Game, Job, Refusal }
 import ./layout { Place }
 import ./orchards { Orchard }
+import ./rules/ledger
 import ./trees
 import ./varieties { Variety }
 import ./weather { Weather }
@@ -11,6 +12,8 @@ import ./wording { columns, counted, kilos, listed, paragraph, pounds }
 // Takes the limbs in turn. One that's refused is skipped, and the report says why, unless that limb
 // just needed nothing done.
 pub fn carry_out(edit game: Game, places: [Place], order: Order) -> Text {
+  claim ledger.is_same_month(old game, game), ledger.keeps_the_books(old game, game)
+
   before = game.orchard
   var done = List<Place>(), refusals = Map<Refusal, Int>()
   for place in places {

@@ -5,6 +5,7 @@ import ./games { Game, Month }
 import ./layout { Place }
 import ./news
 import ./orders
+import ./rules/ledger
 import ./screens
 import ./wording { pounds }
 
@@ -16,12 +17,20 @@ pub type Session {
   is_warned: Bool = false,   // Whether the player has been told of fruit left on the trees.
   pub readonly has_quit: Bool = false,
 }
+  claim every game in @earlier { ledger.is_same_month(game, @game) }
+
+  // Nothing that the player types changes a finished page, and only undo takes back a sale.
+  claim every method { (old @game).pages.is_prefix_of(@game.pages) }
+  claim every method except [respond, undo] { ledger.keeps_the_books(old @game, @game) }
 
 pub fn Session.new(seed: Int) -> Session { Session { game: Game(seed) } }
 
 pub fn Session.opening(self) -> Text { "{news.welcome(@game.seed)}\n\n{news.of_month(@game)}" }
 
 pub fn Session.respond(edit self, line: Str) -> Text {
+  claim ledger.keeps_the_books(old @game, @game)
+    or commands.parse(line, (old @game).orchard) returns :undo
+
   command = commands.parse(line, @game.orchard) catch misread {
     return wording.paragraph(misread.message)
   }
@@ -75,6 +84,8 @@ fn Session.work(edit self, places: [Place], order: Order) -> Text {
 }
 
 fn Session.undo(edit self) -> Text {
+  claim ledger.is_same_month(old @game, @game)
+
   @game = @earlier.pop() else return "There's nothing to undo this month."
   @is_warned = false
   "Undone.\n{screens.status(@game)}"
@@ -94,6 +105,8 @@ fn Session.wait(edit self, until: Month?) -> Text {
   @earlier.clear()
   var passed = ""
   loop {
+    invariant ledger.keeps_the_books(old @game, @game)
+
     @game.advance()
     has_arrived = until is none or until == @game.month
     if has_arrived or @game.is_over() or is_last_chance_to_pick(@game) {

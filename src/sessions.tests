@@ -65,3 +65,14 @@ test "a limb is thinned to the number that's typed, and that's early only in Jun
   expect (tally.thinned_early, tally.thinned_late, tally.hanging) == (179, 151, 150)
   expect session.game.hours == 76
 }
+
+test "undo takes back a sale with its money, but not once the month is over" {
+  var session = Session(2)
+  unsold = session.say("next; thin b2; next september; book")
+  sold = session.say("pick b2.3; book")
+  expect sold.replace("\n", " ")
+    .ends_with("cleared £9.80 and spent £0.00 on grafts, which leaves £159.80.")
+  expect session.say("undo; book") == unsold
+  expect session.say("pick b2.3; next; undo; book b2.3").contains("You picked 210 apples of 135 g")
+  expect session.game.pence == 15_980
+}

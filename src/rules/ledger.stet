@@ -30,6 +30,10 @@ pub spec fn keeps_the_books(before: Game, after: Game) -> Bool {
   }
 }
 
+pub spec fn is_same_month(one: Game, other: Game) -> Bool {
+  one.seed == other.seed and one.pages == other.pages and one.month == other.month
+}
+
 pub spec fn limb_earnings(orchard: Orchard, place: Place) -> Int {
   sale = orchard.trees[place.plot].limbs[place.level].sale else return 0
   jobs.cleared(sale)
