@@ -4,6 +4,7 @@ import ./market { Market, Sale }
 import ./orchards { Orchard }
 import ./rules/jobs
 import ./rules/ledger
+import ./rules/seasons
 import ./tallies
 import ./varieties { Count, Variety }
 import ./weather { Weather }
@@ -82,6 +83,15 @@ pub type Game {
   claim ledger.records_every_picking(@orchard)
   claim every page in @pages { ledger.records_every_picking(page.orchard) }
   claim @month is :september | :october or ledger.has_no_sales(@orchard)
+
+  // No tree ever bears more than it has had the sap for.
+  claim every plot: Plot { seasons.is_within_its_sap(@orchard.trees[plot], @month) }
+  claim every page in @pages {
+    every plot: Plot {
+      seasons.is_within_its_sap(page.orchard.trees[plot], :october)
+    }
+  }
+
   claim every method { ledger.keeps_the_books(old self, self) }
 
 pub fn Game.new(seed: Int) -> Game { Game { seed, orchard: Orchard(seed) } }
@@ -220,6 +230,30 @@ pub fn Game.advance(edit self) {
   require not @is_over()
 
   claim @seed == old @seed, @pence == old @pence, @grafts_made == old @grafts_made
+  claim @month == seasons.month_after(old @month), @hours == seasons.hours_in(@month)
+
+  // Each tree gets the sap of the spell that has passed, and no other, so a year gives it each
+  // once.
+  claim if old @month is not :october {
+    every plot: Plot {
+      seasons.has_drunk(
+        (old @orchard).trees[plot],
+        @orchard.trees[plot],
+        seasons.sap_by(@month) - seasons.sap_by(old @month),
+      )
+    }
+  }
+
+  // While apples hang, time takes none but the gale's.
+  claim if old @month is :june | :august | :september {
+    every plot: Plot, level: Level {
+      seasons.is_shaken(
+        (old @orchard).trees[plot].limbs[level],
+        @orchard.trees[plot].limbs[level],
+        if @month is :october { seasons.gale_percent(plot, level, (old self).sky()) } else { 0 },
+      )
+    }
+  }
 
   // A page is finished only when October ends, and is the year just as it then stood.
   claim if old @month is :october {
@@ -289,6 +323,15 @@ pub fn Game.advance(edit self) {
 
   @hours = @month.hours
   proof ledger.earnings_follow_sales(old @orchard, @orchard)
+  prove every plot: Plot { seasons.is_within_its_sap(@orchard.trees[plot], @month) } by {
+    if old @month is :june | :august | :september {
+      seasons.drinking_stays_within_the_sap(
+        (old @orchard).trees[plot],
+        @orchard.trees[plot],
+        old @month,
+      )
+    }
+  }
 }
 
 // How many good years in a row the pages end with.

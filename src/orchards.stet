@@ -132,6 +132,7 @@ fn Orchard.limb_after_bloom(self, plot: Plot, level: Level, sky: Weather) -> Lim
 
 fn Orchard.tree_after_bloom(self, plot: Plot, sky: Weather) -> Tree {
   claim every level: Level { @may_bloom_into(plot, level, sky, result.limbs[level]) }
+  claim result == Tree { ..@trees[plot], limbs: result.limbs }
 
   limbs = [
     @limb_after_bloom(plot, 0, sky),
@@ -146,12 +147,19 @@ pub fn Orchard.after_bloom(self, sky: Weather) -> Orchard {
     @may_bloom_into(plot, level, sky, result.trees[plot].limbs[level])
   }
 
+  claim every plot: Plot {
+    result.trees[plot] == Tree { ..@trees[plot], limbs: result.trees[plot].limbs }
+  }
+
   Orchard { trees: List.filled_by(tree_count, plot => @tree_after_bloom(plot, sky)) }
 }
 
 pub fn Orchard.swell(edit self, spell: trees.Spell) {
   claim every plot: Plot { @trees[plot].has_same_spring_as((old @trees)[plot]) }
   claim every plot: Plot { @trees[plot].limbs == (old @trees)[plot].limbs }
+  claim every plot: Plot {
+    seasons.has_drunk((old @trees)[plot], @trees[plot], spell.sap)
+  }
 
   for edit tree in @trees { tree.swell(spell) }
 }

@@ -1,8 +1,84 @@
 // What happens to the trees as the months pass.
+import ../games { Month }
 import ../layout { Level, Plot }
 import ../tallies { Tally }
-import ../trees { Limb }
+import ../trees { Limb, Tree }
 import ../weather { Weather }
+
+pub spec fn month_after(month: Month) -> Month {
+  match month {
+    :march => :june
+    :june => :august
+    :august => :september
+    :september => :october
+    :october => :march
+  }
+}
+
+pub spec fn hours_in(month: Month) -> Int {
+  match month {
+    :march => 30
+    :june | :august => 80
+    :september | :october => 0
+  }
+}
+
+// The grams of sap that a tree has had by that month, for each point of its strength.
+pub spec fn sap_by(month: Month) -> Int {
+  match month {
+    :march | :june => 0
+    :august => 140
+    :september => 270
+    :october => 300
+  }
+}
+
+spec fn apples_on(tree: Tree) -> Int {
+  tree.limbs[0].tally.hanging + tree.limbs[1].tally.hanging + tree.limbs[2].tally.hanging
+}
+
+// The apples on all three limbs, whatever their variety, take equal shares with the tree's own
+// wood.
+pub spec fn has_drunk(was: Tree, now: Tree, sap: Int) -> Bool {
+  now.strength == was.strength
+    and now.apple_grams == was.apple_grams + sap * was.strength / (was.strength + apples_on(was))
+}
+
+spec fn grams_of(limb: Limb, apple_grams: Int) -> Int {
+  sold = if limb.sale is some(sale) { sale.apples * sale.grams_each } else { 0 }
+  sold + limb.tally.hanging * apple_grams
+}
+
+// What a tree has sold this year and what it still carries weigh no more than the sap it has had.
+pub spec fn is_within_its_sap(tree: Tree, month: Month) -> Bool {
+  grams = grams_of(tree.limbs[0], tree.apple_grams)
+    + grams_of(tree.limbs[1], tree.apple_grams)
+    + grams_of(tree.limbs[2], tree.apple_grams)
+  tree.apple_grams <= sap_by(month) and grams <= sap_by(month) * tree.strength
+}
+
+pub proof fn drinking_stays_within_the_sap(was: Tree, now: Tree, month: Month) {
+  require month is :june | :august | :september, is_within_its_sap(was, month)
+
+  spec sap = sap_by(month_after(month)) - sap_by(month)
+
+  require has_drunk(was, now, sap)
+  require every level: Level {
+    now.limbs[level].sale == was.limbs[level].sale
+      and now.limbs[level].tally.hanging <= was.limbs[level].tally.hanging
+  }
+
+  claim is_within_its_sap(now, month_after(month))
+
+  gain = now.apple_grams - was.apple_grams
+  prove 0 <= gain <= sap and gain * apples_on(was) <= sap * was.strength
+  prove every level in 0..3 {
+    grams_of(now.limbs[level], now.apple_grams)
+      <= grams_of(was.limbs[level], was.apple_grams) + gain * was.limbs[level].tally.hanging
+  }
+
+  cases month
+}
 
 // A gale takes 20% from the lowest limbs, and 10% more for each row or limb higher up.
 pub spec fn gale_percent(plot: Plot, level: Level, sky: Weather) -> Int {
