@@ -4,6 +4,7 @@ import ./market { Market, Sale }
 import ./orchards { Orchard }
 import ./rules/jobs
 import ./rules/ledger
+import ./rules/prices
 import ./rules/seasons
 import ./tallies
 import ./varieties { Count, Variety }
@@ -55,7 +56,6 @@ pub fn Page.good_kilos(self) -> Int { @orchard.sales().sum(sale => sale.good_gra
 pub fn Page.profit(self) -> Int {
   claim result == ledger.earnings(@orchard)
 
-  proof ledger.sales_add_up(@orchard, all_places)
   @orchard.sales().sum(sale => sale.profit())
 }
 
@@ -92,6 +92,11 @@ pub type Game {
     }
   }
 
+  // Prices follow that year's valley crop, which nothing that the player does can move.
+  claim @market.valley_crop == prices.valley_crop_now(@seed, @pages, @month)
+  claim prices.all_sold_at(@market.valley_crop, @orchard)
+  claim prices.are_on_every_page(@seed, @pages)
+
   claim every method { ledger.keeps_the_books(old self, self) }
 
 pub fn Game.new(seed: Int) -> Game { Game { seed, orchard: Orchard(seed) } }
@@ -122,6 +127,8 @@ pub fn Game.offer(self, place: Place) -> Sale {
   spec tree = @orchard.trees[place.plot]
   claim result.apples == tree.limbs[place.level].tally.hanging
   claim result.grams_each == tree.apple_grams
+  claim result.pence_per_kilo
+    == prices.per_kilo(@market.valley_crop, tree.limbs[place.level].variety, tree.apple_grams)
 
   limb = @orchard.limb(place)
   @market.offer(limb.variety, limb.tally.hanging, @orchard.trees[place.plot].apple_grams)

@@ -2,6 +2,8 @@
 import random
 import ./layout { Level, Place, Plot, all_places, tree_count }
 import ./market { Sale }
+import ./rules/jobs
+import ./rules/ledger
 import ./rules/pollen
 import ./rules/seasons
 import ./tallies { Tally }
@@ -42,7 +44,12 @@ pub fn Orchard.total(self, measure: fn(Limb) -> Int) -> Int {
   @trees.sum(tree => tree.limbs.sum(measure))
 }
 
-pub fn Orchard.sales(self) -> List<Sale> { all_places.filter_map(place => @limb(place).sale) }
+pub fn Orchard.sales(self) -> List<Sale> {
+  claim result.sum(sale => jobs.cleared(sale)) == ledger.earnings(self)
+
+  proof ledger.sales_add_up(self, all_places)
+  all_places.filter_map(place => @limb(place).sale)
+}
 
 // Whether the bees visit a limb on that day in May.
 pub fn Orchard.is_in_bloom(self, place: Place, day: Int, sky: Weather) -> Bool {
