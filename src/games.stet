@@ -6,6 +6,7 @@ import ./rules/jobs
 import ./rules/ledger
 import ./rules/prices
 import ./rules/seasons
+import ./rules/springs
 import ./tallies
 import ./varieties { Count, Variety }
 import ./weather { Weather }
@@ -85,17 +86,27 @@ pub type Game {
   claim @month is :september | :october or ledger.has_no_sales(@orchard)
 
   // No tree ever bears more than it has had the sap for.
-  claim every plot: Plot { seasons.is_within_its_sap(@orchard.trees[plot], @month) }
-  claim every page in @pages {
-    every plot: Plot {
-      seasons.is_within_its_sap(page.orchard.trees[plot], :october)
-    }
-  }
+  claim seasons.is_within_the_sap(@orchard, @month)
+  claim every page in @pages { seasons.is_within_the_sap(page.orchard, :october) }
 
   // Prices follow that year's valley crop, which nothing that the player does can move.
   claim @market.valley_crop == prices.valley_crop_now(@seed, @pages, @month)
   claim prices.all_sold_at(@market.valley_crop, @orchard)
   claim prices.are_on_every_page(@seed, @pages)
+
+  // The buds that the player meets are those that last year's crop left.
+  claim if @pages.last() is some(page) { springs.follows(@orchard, page.orchard) }
+
+  // There's no fruit before the bloom, or in the year of the black frost.
+  claim if @month is :march { springs.has_set_nothing(@orchard) }
+  claim if weather.of_year(@seed, @pages.size + 1).frost == some(weather.black_frost) {
+    springs.has_set_nothing(@orchard)
+  }
+
+  // The year after it, every tree is in full bloom.
+  claim if @pages.last() is some(page) and page.sky.frost == some(weather.black_frost) {
+    springs.is_in_step(@orchard)
+  }
 
   claim every method { ledger.keeps_the_books(old self, self) }
 
@@ -238,29 +249,7 @@ pub fn Game.advance(edit self) {
 
   claim @seed == old @seed, @pence == old @pence, @grafts_made == old @grafts_made
   claim @month == seasons.month_after(old @month), @hours == seasons.hours_in(@month)
-
-  // Each tree gets the sap of the spell that has passed, and no other, so a year gives it each
-  // once.
-  claim if old @month is not :october {
-    every plot: Plot {
-      seasons.has_drunk(
-        (old @orchard).trees[plot],
-        @orchard.trees[plot],
-        seasons.sap_by(@month) - seasons.sap_by(old @month),
-      )
-    }
-  }
-
-  // While apples hang, time takes none but the gale's.
-  claim if old @month is :june | :august | :september {
-    every plot: Plot, level: Level {
-      seasons.is_shaken(
-        (old @orchard).trees[plot].limbs[level],
-        @orchard.trees[plot].limbs[level],
-        if @month is :october { seasons.gale_percent(plot, level, (old self).sky()) } else { 0 },
-      )
-    }
-  }
+  claim seasons.has_passed(old @month, (old self).sky(), old @orchard, @orchard)
 
   // A page is finished only when October ends, and is the year just as it then stood.
   claim if old @month is :october {
@@ -329,15 +318,10 @@ pub fn Game.advance(edit self) {
   }
 
   @hours = @month.hours
-  proof ledger.earnings_follow_sales(old @orchard, @orchard)
-  prove every plot: Plot { seasons.is_within_its_sap(@orchard.trees[plot], @month) } by {
-    if old @month is :june | :august | :september {
-      seasons.drinking_stays_within_the_sap(
-        (old @orchard).trees[plot],
-        @orchard.trees[plot],
-        old @month,
-      )
-    }
+  proof {
+    ledger.time_leaves_sales_alone(old @month, sky, old @orchard, @orchard)
+    seasons.time_stays_within_the_sap(old @month, sky, old @orchard, @orchard)
+    springs.time_keeps_the_buds(old @month, sky, old @orchard, @orchard)
   }
 }
 

@@ -105,6 +105,18 @@ test "no tree ever gives more fruit than it has sap for" {
   }
 }
 
+test "the March after the black frost finds every limb in full bud, whatever was done" {
+  pages = play_at_random(each(0..20), _ => {}).pages
+  frozen = pages.find_where(page => page.sky.frost?.degrees == 9) else panic("every game has one")
+  expect pages[frozen].orchard.total(limb => limb.tally.fruit_set()) == 0
+
+  for place in all_places {
+    limb = pages[frozen + 1].orchard.limb(place)
+    halves = [0, 1, 2][Int(limb.growth)]
+    expect 2 * limb.tally.blossoms == halves * limb.variety.full_buds
+  }
+}
+
 test "every screen fits in 80 columns, in every month" {
   last = play_at_random(each(0..3), game => {
     shown = [

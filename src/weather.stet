@@ -26,6 +26,11 @@ pub fn of_year(seed: Int, year: Int) -> Weather {
   Weather { frost, has_gale, valley_set }
 }
 
+pub proof fn every_game_has_one_black_frost(seed: Int, year: Int) {
+  claim 3 <= black_frost_year(seed) <= 5
+  claim (of_year(seed, year).frost == some(black_frost)) == (year == black_frost_year(seed))
+}
+
 fn black_frost_year(seed: Int) -> Int {
   var rng = random.stream(seed, 0)
   rng.between(3, 5)

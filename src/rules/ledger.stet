@@ -1,9 +1,11 @@
 // What's written in the harvest books, and that it stays written.
-import ../games { Game }
+import ../games { Game, Month }
 import ../layout { Level, Place, Plot, all_places }
 import ../orchards { Orchard }
 import ../trees { Limb }
+import ../weather { Weather }
 import ./jobs
+import ./seasons
 
 // A limb is picked whole, and every apple that's picked is in its sale.
 spec fn is_written_down(limb: Limb) -> Bool {
@@ -52,6 +54,23 @@ pub proof fn earnings_follow_sales(was: Orchard, now: Orchard) {
   } {
     earnings(now) == earnings(was)
   }
+}
+
+pub proof fn time_leaves_sales_alone(month: Month, sky: Weather, was: Orchard, now: Orchard) {
+  require seasons.has_passed(month, sky, was, now), records_every_picking(was)
+  require month is not :march or has_no_sales(was)
+
+  claim records_every_picking(now)
+  claim if month is :october { has_no_sales(now) and earnings(now) == 0 }
+  claim if month is not :october {
+    earnings(now) == earnings(was) and every plot: Plot, level: Level {
+      now.trees[plot].limbs[level].sale == was.trees[plot].limbs[level].sale
+        and now.trees[plot].limbs[level].variety == was.trees[plot].limbs[level].variety
+    }
+  }
+
+  earnings_follow_sales(was, now)
+  cases month
 }
 
 pub proof fn earnings_after_one_change(was: Orchard, now: Orchard, changed: Place) {

@@ -1,9 +1,11 @@
 // What happens to the trees as the months pass.
 import ../games { Month }
 import ../layout { Level, Plot }
+import ../orchards { Orchard }
 import ../tallies { Tally }
 import ../trees { Limb, Tree }
 import ../weather { Weather }
+import ./ledger
 
 pub spec fn month_after(month: Month) -> Month {
   match month {
@@ -33,6 +35,25 @@ pub spec fn sap_by(month: Month) -> Int {
   }
 }
 
+// All that happens to the orchard between that month and the next. Each tree gets the sap of that
+// spell and no other, so a year gives it each spell's once. Only a gale takes apples off it.
+pub spec fn has_passed(month: Month, sky: Weather, was: Orchard, now: Orchard) -> Bool {
+  opaque
+  if month is :october {
+    return every plot: Plot { now.trees[plot] == was.trees[plot].next_spring() }
+  }
+
+  sap = sap_by(month_after(month)) - sap_by(month)
+  every plot: Plot, level: Level {
+    limb = now.trees[plot].limbs[level]
+    has_drunk(was.trees[plot], now.trees[plot], sap) and match month {
+      :march => was.may_bloom_into(plot, level, sky, limb)
+      :september => is_shaken(was.trees[plot].limbs[level], limb, gale_percent(plot, level, sky))
+      else => limb == was.trees[plot].limbs[level]
+    }
+  }
+}
+
 spec fn apples_on(tree: Tree) -> Int {
   tree.limbs[0].tally.hanging + tree.limbs[1].tally.hanging + tree.limbs[2].tally.hanging
 }
@@ -50,14 +71,34 @@ spec fn grams_of(limb: Limb, apple_grams: Int) -> Int {
 }
 
 // What a tree has sold this year and what it still carries weigh no more than the sap it has had.
-pub spec fn is_within_its_sap(tree: Tree, month: Month) -> Bool {
+spec fn is_within_its_sap(tree: Tree, month: Month) -> Bool {
   grams = grams_of(tree.limbs[0], tree.apple_grams)
     + grams_of(tree.limbs[1], tree.apple_grams)
     + grams_of(tree.limbs[2], tree.apple_grams)
   tree.apple_grams <= sap_by(month) and grams <= sap_by(month) * tree.strength
 }
 
-pub proof fn drinking_stays_within_the_sap(was: Tree, now: Tree, month: Month) {
+pub spec fn is_within_the_sap(orchard: Orchard, month: Month) -> Bool {
+  opaque
+  every plot: Plot { is_within_its_sap(orchard.trees[plot], month) }
+}
+
+pub proof fn time_stays_within_the_sap(month: Month, sky: Weather, was: Orchard, now: Orchard) {
+  require has_passed(month, sky, was, now), is_within_the_sap(was, month)
+  require month is not :march or ledger.has_no_sales(was)
+
+  claim is_within_the_sap(now, month_after(month))
+
+  prove every plot: Plot { is_within_its_sap(now.trees[plot], month_after(month)) } by {
+    if month is :june | :august | :september {
+      drinking_stays_within_the_sap(was.trees[plot], now.trees[plot], month)
+    }
+
+    cases month
+  }
+}
+
+proof fn drinking_stays_within_the_sap(was: Tree, now: Tree, month: Month) {
   require month is :june | :august | :september, is_within_its_sap(was, month)
 
   spec sap = sap_by(month_after(month)) - sap_by(month)
