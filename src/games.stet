@@ -73,6 +73,7 @@ pub type Game {
   pub readonly pages: List<Page> = [],
 }
   claim @pence >= 0
+  claim @pages.size <= lease_years
 
   // The books account for every penny.
   claim @pence
@@ -153,6 +154,7 @@ pub fn Game.work(edit self, place: Place, job: Job) {
   claim if jobs.refusal(old self, place, job) is some(reason) { fails reason } else { succeeds }
   claim if fails { identical(self, old self) }
   claim if succeeds { jobs.is_carried_out(old self, self, place, job) }
+  claim never panics
 
   // Work touches only the limb that was named, and never makes fruit.
   claim every other: Place {
@@ -192,6 +194,7 @@ pub fn Game.work(edit self, place: Place, job: Job) {
     }
   }
 
+  proof ledger.no_sum_can_overflow(self)
   if not @month.allows(job) { fail Refusal.wrong_month }
 
   match job {
@@ -247,6 +250,7 @@ fn Game.pick(edit self, place: Place) {
 pub fn Game.advance(edit self) {
   require not @is_over()
 
+  claim never panics
   claim @seed == old @seed, @pence == old @pence, @grafts_made == old @grafts_made
   claim @month == seasons.month_after(old @month), @hours == seasons.hours_in(@month)
   claim seasons.has_passed(old @month, (old self).sky(), old @orchard, @orchard)

@@ -3,8 +3,9 @@ import ../games { Game, Month }
 import ../layout { Level, Place, Plot, all_places }
 import ../orchards { Orchard }
 import ../trees { Limb }
-import ../weather { Weather }
+import ../weather { Percent, Weather }
 import ./jobs
+import ./prices
 import ./seasons
 
 // A limb is picked whole, and every apple that's picked is in its sale.
@@ -92,4 +93,28 @@ pub proof fn earnings_after_one_change(was: Orchard, now: Orchard, changed: Plac
 pub proof fn sales_add_up(orchard: Orchard, places: [Place]) {
   claim places.filter_map(place => orchard.limb(place).sale).sum(sale => jobs.cleared(sale))
     == places.sum(place => limb_earnings(orchard, place))
+}
+
+pub proof fn no_sum_can_overflow(game: Game) {
+  claim game.pence + 3000 * game.grafts_made <= 100_000_000
+  claim every plot: Plot { game.orchard.trees[plot].apple_grams <= 300 } by {
+    seasons.harvests_have_a_limit(game.orchard, game.month, plot, 0)
+  }
+
+  earnings_have_a_limit(game.orchard, game.month, game.market.valley_crop)
+  prove every page in game.pages { earnings(page.orchard) <= 7_000_000 } by {
+    earnings_have_a_limit(page.orchard, :october, page.market.valley_crop)
+  }
+}
+
+proof fn earnings_have_a_limit(orchard: Orchard, month: Month, valley_crop: Percent) {
+  require seasons.is_within_the_sap(orchard, month), prices.all_sold_at(valley_crop, orchard)
+
+  claim earnings(orchard) <= 7_000_000
+
+  prove every place: Place { limb_earnings(orchard, place) <= 110_000 } by {
+    seasons.harvests_have_a_limit(orchard, month, place.plot, place.level)
+    limb = orchard.trees[place.plot].limbs[place.level]
+    prove if limb.sale is some(sale) { 0 <= sale.pence_per_kilo <= 450 }
+  }
 }

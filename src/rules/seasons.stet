@@ -83,6 +83,15 @@ pub spec fn is_within_the_sap(orchard: Orchard, month: Month) -> Bool {
   every plot: Plot { is_within_its_sap(orchard.trees[plot], month) }
 }
 
+pub proof fn harvests_have_a_limit(orchard: Orchard, month: Month, plot: Plot, level: Level) {
+  require is_within_the_sap(orchard, month)
+
+  claim orchard.trees[plot].apple_grams <= 300
+  claim if orchard.trees[plot].limbs[level].sale is some(sale) {
+    sale.apples * sale.grams_each <= 300 * 750
+  }
+}
+
 pub proof fn time_stays_within_the_sap(month: Month, sky: Weather, was: Orchard, now: Orchard) {
   require has_passed(month, sky, was, now), is_within_the_sap(was, month)
   require month is not :march or ledger.has_no_sales(was)
