@@ -34,6 +34,13 @@ pub fn carry_out(edit game: Game, places: [Place], order: Order) -> Text {
     })
   }
 
+  if done.last() is some(place) and job_for(order, before.trees[place.plot]) is :thin(keep) {
+    left = game.orchard.limb(place).tally.hanging
+    if left > keep {
+      report.push("The hours ran out on {place.label()}, which still has {counted(left, "apple")}.")
+    }
+  }
+
   for refusal, count in refusals {
     if refusal is :nothing_to_thin | :nothing_to_pick and not done.is_empty() { continue }
     report.push("Left {counted(count, "limb")} alone: {refusal.message}.")

@@ -76,3 +76,11 @@ test "undo takes back a sale with its money, but not once the month is over" {
   expect session.say("pick b2.3; next; undo; book b2.3").contains("You picked 210 apples of 135 g")
   expect session.game.pence == 15_980
 }
+
+test "an order says so if the hours run out partway through a limb" {
+  var session = Session(2)
+  expect not session.say("next; thin b2 c2 to 0; thin b3.1 to 0; thin b3.2 to 200")
+    .contains("ran out")
+  expect session.say("thin b3.3 to 0")
+    .contains("The hours ran out on B3.3, which still has 280 apples.")
+}
