@@ -84,6 +84,18 @@ test "the books account for every penny, and every apple that was sold" {
   })
 }
 
+test "a year's eating apples are those that were sold at 105 g or more" {
+  for page in play_at_random(each(0..6), _ => {}).pages {
+    var grams = 0
+    for place in all_places {
+      sale = page.orchard.limb(place).sale else continue
+      if sale.grams_each >= 105 { grams += sale.apples * sale.grams_each }
+    }
+
+    expect page.good_kilos() == grams / 1000
+  }
+}
+
 test "a finished year reads the same for the rest of the game" {
   var first_printed = List<Text>()
   _ = play_at_random(each(0..2), game => {

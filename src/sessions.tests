@@ -1,3 +1,6 @@
+import random
+import ./varieties { Count, Variety }
+
 // Types each of the lines between semicolons, and returns the last reply.
 fn Session.say(edit self, lines: Str) -> Text {
   var reply = ""
@@ -83,4 +86,61 @@ test "an order says so if the hours run out partway through a limb" {
     .contains("ran out")
   expect session.say("thin b3.3 to 0")
     .contains("The hours ran out on B3.3, which still has 280 apples.")
+}
+
+// The most that can be left on each limb without the tree carrying more than its strength.
+fn comfortable(game: Game, plot: Int) -> Count {
+  tree = game.orchard.trees[plot]
+  for share in reverse 1..=600 {
+    if tree.limbs.sum(limb => min(limb.tally.hanging, share)) <= tree.strength { return share }
+  }
+
+  0
+}
+
+// A line that orders work on one tree, and the job that it stands for on each limb.
+fn random_order(edit rng: random.Rng, game: Game, plot: Int) -> (Text, games.Job) {
+  tree = "{Char(u8('a' + plot % 5))}{plot / 5 + 1}"
+  variety = Variety.all[rng.below(Variety.all.size)]
+  keep: Count = rng.below(400)
+  match rng.below(4) {
+    0 => ("graft {tree} {variety.name}", :graft(variety))
+    1 => ("thin {tree} to {keep}", :thin(keep))
+    2 => ("thin {tree}", :thin(comfortable(game, plot)))
+    else => ("pick {tree}", :pick)
+  }
+}
+
+// The proofs begin at a job, so this checks that typed lines become the right jobs.
+test "typed orders and undo do just what their jobs would, for a whole lease" {
+  seed = each(0..4)
+  var session = Session(seed), model = Game(seed), past = List<Game>(), rng = random.new(seed)
+  while not model.is_over() {
+    for _ in 0..rng.below(30) {
+      if rng.below(6) == 0 {
+        _ = session.respond("undo")
+        if past.pop() is some(earlier) { model = earlier }
+      } else {
+        plot = rng.below(20)
+        (line, job) = random_order(edit rng, model, plot)
+        _ = session.respond(line)
+        before = model
+        for level in 0..3 {
+          model.work(Place { plot, level }, job) catch _ {}
+        }
+
+        if model != before { past.push(before) }
+      }
+
+      expect session.game == model
+    }
+
+    if session.respond("next").starts_with("Apples worth") { _ = session.respond("next") }
+    model.advance()
+    past.clear()
+    expect session.game == model
+  }
+
+  _ = session.say("graft all cox; undo; next")
+  expect session.game == model
 }
