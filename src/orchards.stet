@@ -91,7 +91,6 @@ pub fn Orchard.pollen_days(self, plot: Plot, variety: Variety, sky: Weather) -> 
 fn Orchard.has_pollen(self, plot: Plot, variety: Variety, day: Int, sky: Weather) -> Bool {
   claim result == pollen.has_pollen(self, plot, variety, day, sky)
 
-  proof layout.every_limb_is_listed()
   all_places.any(donor => @gives_pollen(donor, plot, variety, day, sky))
 }
 

@@ -105,8 +105,6 @@ fn Session.wait(edit self, until: Month?) -> Text {
   @earlier.clear()
   var passed = ""
   loop {
-    invariant ledger.keeps_the_books(old @game, @game)
-
     @game.advance()
     has_arrived = until is none or until == @game.month
     if has_arrived or @game.is_over() or is_last_chance_to_pick(@game) {

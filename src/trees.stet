@@ -128,7 +128,6 @@ pub proof fn heavier_crops_never_make_more_buds(light: Tree, heavy: Tree, level:
 
   claim light.next_buds(level) >= heavy.next_buds(level)
 
-  loads_follow_crops(light, light.midsummer_crop(), heavy.midsummer_crop())
   buds_follow_loads(
     light.limbs[level].variety,
     light.load_of(light.midsummer_crop()),
@@ -152,19 +151,11 @@ pub proof fn heavier_crops_make_fewer_buds(light: Tree, heavy: Tree, level: Leve
   claim heavy.next_buds(level) < light.next_buds(level)
     or 25 * light.next_buds(level) <= light.limbs[level].most_next_buds()
 
-  loads_follow_crops(light, light.midsummer_crop(), heavy.midsummer_crop())
   buds_follow_loads(
     light.limbs[level].variety,
     light.load_of(light.midsummer_crop()),
     heavy.load_of(heavy.midsummer_crop()),
   )
-}
-
-proof fn loads_follow_crops(tree: Tree, light: Int, heavy: Int) {
-  require 0 <= light <= heavy <= 1800
-
-  claim tree.load_of(light) <= tree.load_of(heavy)
-  claim if light + 23 <= heavy { tree.load_of(light) + 3 <= tree.load_of(heavy) }
 }
 
 proof fn buds_follow_loads(variety: Variety, light: Int, heavy: Int) {
@@ -174,8 +165,6 @@ proof fn buds_follow_loads(variety: Variety, light: Int, heavy: Int) {
   spec fewer = buds_after_load(variety, heavy)
   claim fewer <= more
   claim if light + 3 <= heavy { fewer + 2 <= more or 25 * more <= variety.full_buds }
-
-  cases variety
 }
 
 pub proof fn a_heavy_crop_suppresses_buds(tree: Tree, level: Level) {

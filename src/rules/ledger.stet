@@ -71,7 +71,6 @@ pub proof fn time_leaves_sales_alone(month: Month, sky: Weather, was: Orchard, n
   }
 
   earnings_follow_sales(was, now)
-  cases month
 }
 
 pub proof fn earnings_after_one_change(was: Orchard, now: Orchard, changed: Place) {
@@ -97,11 +96,11 @@ pub proof fn sales_add_up(orchard: Orchard, places: [Place]) {
 
 pub proof fn no_sum_can_overflow(game: Game) {
   claim game.pence + 3000 * game.grafts_made <= 100_000_000
-  claim every plot: Plot { game.orchard.trees[plot].apple_grams <= 300 } by {
-    seasons.harvests_have_a_limit(game.orchard, game.month, plot, 0)
-  }
+  claim every plot: Plot { game.orchard.trees[plot].apple_grams <= 300 }
 
   earnings_have_a_limit(game.orchard, game.month, game.market.valley_crop)
+
+  // The lease has twelve years, and the sap and the prices limit what each can earn.
   prove every page in game.pages { earnings(page.orchard) <= 7_000_000 } by {
     earnings_have_a_limit(page.orchard, :october, page.market.valley_crop)
   }

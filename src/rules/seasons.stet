@@ -102,8 +102,6 @@ pub proof fn time_stays_within_the_sap(month: Month, sky: Weather, was: Orchard,
     if month is :june | :august | :september {
       drinking_stays_within_the_sap(was.trees[plot], now.trees[plot], month)
     }
-
-    cases month
   }
 }
 
@@ -122,12 +120,12 @@ proof fn drinking_stays_within_the_sap(was: Tree, now: Tree, month: Month) {
 
   gain = now.apple_grams - was.apple_grams
   prove 0 <= gain <= sap and gain * apples_on(was) <= sap * was.strength
+
+  // Apples that are sold stop growing, so a limb gains only on those that still hang.
   prove every level in 0..3 {
     grams_of(now.limbs[level], now.apple_grams)
       <= grams_of(was.limbs[level], was.apple_grams) + gain * was.limbs[level].tally.hanging
   }
-
-  cases month
 }
 
 // A gale takes 20% from the lowest limbs, and 10% more for each row or limb higher up.

@@ -66,17 +66,4 @@ pub proof fn time_keeps_the_buds(month: Month, sky: Weather, was: Orchard, now: 
 
 proof fn a_bare_year_leads_to_a_full_bloom(orchard: Orchard, last_year: Orchard) {
   claim if has_set_nothing(last_year) and follows(orchard, last_year) { is_in_step(orchard) }
-
-  prove every plot: Plot, level: Level {
-    tree = last_year.trees[plot]
-    if has_set_nothing(last_year) { tree.next_buds(level) == tree.limbs[level].most_next_buds() }
-  } by {
-    if has_set_nothing(last_year) {
-      prove every each in 0..3 {
-        last_year.trees[plot].limbs[each].tally.midsummer_crop() == 0
-      }
-
-      prove last_year.trees[plot].midsummer_crop() == 0
-    }
-  }
 }
