@@ -82,6 +82,7 @@ pub type Game {
       + @pages.sum(page => ledger.earnings(page.orchard))
       + ledger.earnings(@orchard)
 
+  // Every apple that's picked is in a sale, and each year begins with none.
   claim ledger.records_every_picking(@orchard)
   claim every page in @pages { ledger.records_every_picking(page.orchard) }
   claim @month is :september | :october or ledger.has_no_sales(@orchard)
@@ -109,6 +110,7 @@ pub type Game {
     springs.is_in_step(@orchard)
   }
 
+  // A sale stays in the books, and a finished page never changes.
   claim every method { ledger.keeps_the_books(old self, self) }
 
 pub fn Game.new(seed: Int) -> Game { Game { seed, orchard: Orchard(seed) } }

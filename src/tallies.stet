@@ -64,7 +64,11 @@ pub fn Tally.remove(edit self, apples: Count, fate: Fate) {
   }
 }
 
-pub fn Tally.fruit_set(self) -> Int { @thinned_early + @midsummer_crop() }
+pub fn Tally.fruit_set(self) -> Int {
+  claim result == @blossoms - @unopened - @frosted - @unpollinated
+
+  @thinned_early + @midsummer_crop()
+}
 
 // The apples that hang through July, while the tree forms next year's buds.
 pub fn Tally.midsummer_crop(self) -> Int {
