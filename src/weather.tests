@@ -19,3 +19,10 @@ test "every game has one black frost, in year 3, 4 or 5" (seed: Int) {
   years = List.filled_by(12, index => index + 1)
   expect years.filter(year => of_year(seed, year).frost == some(black_frost)) is [3..=5]
 }
+
+// Over 3,000 years, chance alone moves either count by about 27.
+test "half of all years have a frost, and two in five a gale" {
+  skies = List.filled_by(3000, seed => of_year(seed, 6 + seed % 7))
+  expect 1400 <= skies.count(sky => sky.frost is not none) <= 1600
+  expect 1100 <= skies.count(sky => sky.has_gale) <= 1300
+}
