@@ -9,12 +9,15 @@
 
 ## Rules that must always hold
 1. A limb sets fruit only if a compatible variety blooms within reach at the same time.
-2. A graft keeps its own variety, and shares its tree's sap with the other limbs.
+2. A graft keeps its own variety, and shares its tree's sap with the other limbs. A tree gets each
+   spell's sap once a year.
 3. The more fruit I leave on a tree after June's thinning, the fewer buds it has next year.
 4. Thinning too late doesn't bring any buds back.
 5. One black frost puts every tree in step.
 6. The same fruit never fetches less in a leaner year.
 7. The books account for every blossom on every limb, and for every penny.
+8. A sale stays in the books unless I undo it that month, and a finished year's page never changes.
+9. A job is either carried out as I asked, as far as the hours go, or refused for a true reason.
 
 ## Other rules that a player would notice
 - A limb sets the share of its live blossom that matches the share of its days with pollen. A limb

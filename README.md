@@ -46,21 +46,64 @@ The varieties' names are real, but their numbers are made for the game.
 
 ## What's proved
 
-- A limb sets fruit only if a compatible variety has blossom on the same or a neighboring tree, and
-  their days overlap. No variety pollinates itself.
+These hold for every seed and every run of moves. Most of the rules are written out a second time
+in src/rules/, with their own numbers, and the game is proved to follow them.
+
+**Work**
+- A graft, a thinning or a picking is refused only for the reason that's given, and then changes
+  nothing. Otherwise it's carried out, on that limb alone, for its hours and its price.
+- Thinning takes off the number asked for, or as many as the hours left allow. It counts as early in
+  June, and as late in August.
 - A limb keeps its variety until that same limb is grafted.
-- In each spell of growth, a tree's apples together gain no more than its sap for that spell.
-- A heavier crop after June never gives more buds. A rested tree's grown limbs make all their buds,
-  and no crop leaves a limb with none.
-- Nothing that happens from August to October changes next year's buds.
-- A black frost sets every tree up for a full bloom, with half of one on that year's grafts.
-- Prices are higher in a leaner year, and the same apples never clear less.
-- Every blossom on a limb is accounted for. Cash changes only by a graft's price or a recorded sale,
-  and is never negative. A job that's refused changes nothing.
+- No job and no passing month can crash.
+
+**Pollen**
+- A limb sets fruit only if, on a day that it's in flower, a compatible variety has at least 10 open
+  blossoms that the frost hasn't killed, on the same or a neighboring tree.
+- Its live blossom sets for just the share of its days that had such pollen, rounded down.
+
+**Sap**
+- The months come in order, and a year gives each tree each spell's sap once, shared among the
+  apples on all its limbs. What a tree sells and still carries never outweighs the sap it has had.
+- Between your jobs, no apple leaves a tree before winter, except for the gale's share.
+
+**Buds**
+- Each March's buds are those that the tree's crop after last June allows, on every limb that
+  hasn't been grafted since. Nothing that happens from August to October changes them.
+- A heavier crop never gives more buds. 23 more apples on a tree always give fewer, until a limb is
+  down to its last 4%.
+- Twice a comfortable crop leaves any variety at most 34% of its buds, and the old ones 4%. A
+  comfortable crop leaves at least 40%, a year's rest all of them, and no crop leaves none.
+- Every game has one black frost, in year 3, 4 or 5, and nothing sets that year. The next March,
+  every limb has all its buds, or half if it was grafted in the frost's year.
+
+**Prices**
+- The valley's crop follows from its last one and that year's weather, whatever you do. Every offer
+  and every sale is at that crop's price.
+- The same apples never clear less in a leaner year, and their price a kilo is higher if the
+  valley's crop is at least 5 points smaller.
+
+**Books**
+- Every blossom on a limb is accounted for, and every apple that's picked is in a sale.
+- Your cash is always what you began with, less your grafts, plus the sales in the books. It's never
+  negative.
+- A sale stays in the books, unless you `undo` it in the same month.
+- A year's page is that year as it stood at the end of October, with its own weather and prices.
+  Nothing that you type changes it afterward.
+
+The proofs are about the numbers that the game keeps, and not the words that it prints. They take
+each variety's days, buds and price from the game's own table, and each year's weather from the
+game's own dice.
 
 ## What's only tested
 
-How much fruit sets, that thinning in June tames the swing, and that the books' totals match your
-cash. So are reading commands, undo, and all that the screens and books print. Simple computer
-players check that the game can be won, and that it nearly always takes both grafting and timely
-thinning. Indexes and arithmetic that aren't proved safe are checked at run time.
+- That a typed line becomes the right jobs on the right limbs, how far `thin` goes without a number,
+  how far `next` skips, that `undo` restores the game exactly, and that work stops with the lease.
+- All that the screens and books print, including which trees they name as a limb's pollinators.
+- A year's weight of eating apples, and when the orchard counts as restored.
+- How often frosts and gales come, and that the weather stays hidden until it has happened.
+- That thinning in June tames the swing over several years. Simple computer players check that the
+  game can be won, and that it nearly always takes both grafting and timely thinning.
+
+In the commands, screens and books, indexes and arithmetic that aren't proved safe are checked at
+run time.
