@@ -88,3 +88,16 @@ test "the lease runs for twelve years" {
   expect game.pages.map(page => page.year) == [1, 2, 3, 4, 5, 6, 7, 8, 9, 10, 11, 12]
   expect game.restored_in() is none
 }
+
+test "the black frost can come in any of its years, whatever the first map shows of A1" {
+  var pairs = Set<(Int, Int)>()
+  for seed in 0..300 {
+    for year in 3..=5 {
+      if weather.of_year(seed, year).frost == some(weather.black_frost) {
+        pairs.add((Game(seed).orchard.trees[0].strength, year))
+      }
+    }
+  }
+
+  expect pairs.size == 7 * 3  // A tree has one of seven strengths.
+}
