@@ -101,3 +101,32 @@ test "the black frost can come in any of its years, whatever the first map shows
 
   expect pairs.size == 7 * 3  // A tree has one of seven strengths.
 }
+
+// Whether each throw of a game's dice came out high, in the order that the player learns of them.
+// Frosts in years 3 to 5 are told by the black frost's year alone, since it can only come once.
+fn throws(seed: Int) -> List<Bool> {
+  var seen = Game(seed).orchard.trees.map(tree => tree.strength > 600)
+  for year in 1..=lease_years {
+    sky = weather.of_year(seed, year)
+    if year == 3 { seen.push(sky.frost == some(weather.black_frost)) }
+    if year is not 3..=5 { seen.push(sky.frost is not none) }
+    seen.push(sky.valley_set > 92)
+    seen.push(sky.has_gale)
+  }
+
+  seen
+}
+
+// Over 3,000 games, chance alone moves the gap between two percentages by about 2.
+test "nothing that the player has seen changes the odds of the weather to come" {
+  played = List.filled_by(3000, seed => throws(seed))
+  for clue in 0..played[0].size {
+    high = played.filter(game => game[clue])
+    low = played.filter(game => not game[clue])
+    for event in clue + 1..played[0].size {
+      after_high = 100 * high.count(game => game[event]) / high.size
+      after_low = 100 * low.count(game => game[event]) / low.size
+      expect (after_high - after_low).abs() <= 10
+    }
+  }
+}
