@@ -31,8 +31,12 @@ pub proof fn every_game_has_one_black_frost(seed: Int, year: Int) {
   claim (of_year(seed, year).frost == some(black_frost)) == (year == black_frost_year(seed))
 }
 
+// Two throws from one stream give each other away. The trees have stream 0, which is `random.new`,
+// and each year has the stream of its own number.
+const black_frost_stream = 100
+
 fn black_frost_year(seed: Int) -> Int {
-  var rng = random.stream(seed, 0)
+  var rng = random.stream(seed, black_frost_stream)
   rng.between(3, 5)
 }
 
