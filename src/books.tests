@@ -1,3 +1,5 @@
+import ./varieties { Variety }
+
 const a1_bottom = Place { plot: 0, level: 0 }
 const b2_top = Place { plot: 6, level: 2 }
 const e4_bottom = Place { plot: 19, level: 0 }
@@ -91,4 +93,20 @@ test "the accounts add up, even if one limb is grafted twice in a month" {
     .ends_with(
       "You began with £150.00, cleared £9.80 and spent £60.00 on grafts, which leaves £99.80."
     )
+}
+
+// The June in which a graft that was made in year 1 first flowers.
+fn june_after_grafting(seed: Int, place: Place, variety: Variety) -> Game {
+  var game = Game(seed)
+  game.work(place, :graft(variety))
+  while game.year() < 2 or game.month is :march { game.advance() }
+  game
+}
+
+test "a partner that flowered too thinly for the bees is named" {
+  // The Ashmead has 9 blossoms. The Cox has 10, of which the frost leaves 8.
+  (seed, partner) = each((13, Variety.ashmead), (11, Variety.cox))
+  game = june_after_grafting(seed, Place { plot: 14, level: 0 }, partner)
+  expect stories(game, [Place { plot: 9, level: 0 }], 2)
+    .contains("None set, as {partner.title} (E3) had too little live blossom for the bees")
 }
