@@ -146,3 +146,40 @@ test "every screen fits in 80 columns, in every month" {
 
   expect news.of_month(last).lines().all(line => line.char_count() <= 80)
 }
+
+// Two low grafts in their first bloom. They come after a glut, so with a frost or a poor overlap
+// they give or get the very little pollen that random play seldom meets.
+fn play_to_a_thin_bloom(seed: Int, variety: Variety) -> Game {
+  var game = Game(seed)
+  for plot in [14, 15] {
+    game.work(Place { plot, level: 0 }, :graft(variety)) catch :same_variety {}
+  }
+
+  while game.year() < 2 or game.month is :march { game.advance() }
+  game
+}
+
+fn story_of(game: Game, place: Place, year: Int) -> Text {
+  books.stories(game, [place], year).words().list().join(" ")
+}
+
+fn has_partner_with_buds(page: Page, place: Place) -> Bool {
+  variety = page.orchard.limb(place).variety
+  all_places.any(other => {
+    donor = page.orchard.limb(other)
+    suits(donor.variety, variety)
+      and donor.tally.blossoms > 0
+      and max(donor.variety.opens, variety.opens) <= min(donor.variety.closes, variety.closes)
+      and are_neighbors(place, other)
+  })
+}
+
+test "the books blame the lack of a partner just when a limb's live blossom had none" {
+  game = play_to_a_thin_bloom(each(0..30), each(Variety.all))
+  page = game.open_page()
+  for place in all_places {
+    tally = page.orchard.limb(place).tally
+    expect story_of(game, place, 2).contains("no variety that suits it flowered")
+      == (tally.frosted < tally.blossoms and not has_partner_with_buds(page, place))
+  }
+}
