@@ -2,6 +2,7 @@
 import ./games { Game, Page, good_year_kilos }
 import ./layout { Place }
 import ./market { Sale }
+import ./orchards { Orchard }
 import ./trees { Limb }
 import ./weather
 import ./wording { columns, counted, kilos, listed, paragraph, pounds }
@@ -154,19 +155,28 @@ fn flowering(page: Page, place: Place) -> List<Text> {
   days = page.orchard.pollen_days(place.plot, variety, page.sky)
   lines.push(
     if days == 0 {
-      "None set, as no variety that suits it flowered in reach on May {variety.opens}-{variety.closes}."
+      "None set, as {why_no_pollen(page.orchard, place)} on May {variety.opens}-{variety.closes}."
     } else {
-      "It had pollen on {days} of its {variety.bloom_days()} days, from {donor_words(page, place)}. "
+      donors = donor_words(page.orchard, page.orchard.donors(place.plot, variety, page.sky))
+      "It had pollen on {days} of its {variety.bloom_days()} days, from {donors}. "
         + "So {limb.tally.fruit_set()} set, and {limb.tally.unpollinated} didn't."
     }
   )
   lines
 }
 
-fn donor_words(page: Page, place: Place) -> Text {
+fn why_no_pollen(orchard: Orchard, place: Place) -> Text {
+  partners =
+    orchard.in_full_bloom().donors(place.plot, orchard.limb(place).variety, weather.Weather {})
+  budded = partners.filter(partner => orchard.limb(partner).tally.blossoms > 0)
+  if budded.is_empty() { return "no variety that suits it flowered in reach" }
+  "{donor_words(orchard, budded)} had too little live blossom for the bees"
+}
+
+fn donor_words(orchard: Orchard, donors: [Place]) -> Text {
   var trees_by_variety = Map<Text, List<Text>>()
-  for donor in page.orchard.donors(place.plot, page.orchard.limb(place).variety, page.sky) {
-    edit names = trees_by_variety.get_or_insert(page.orchard.limb(donor).variety.title, [])
+  for donor in donors {
+    edit names = trees_by_variety.get_or_insert(orchard.limb(donor).variety.title, [])
     _ = names.push_unique(layout.plot_name(donor.plot))
   }
 
