@@ -110,3 +110,17 @@ test "a partner that flowered too thinly for the bees is named" {
   expect stories(game, [Place { plot: 9, level: 0 }], 2)
     .contains("None set, as {partner.title} (E3) had too little live blossom for the bees")
 }
+
+test "apples that were left to rot aren't put down to the frost" {
+  var game = Game(0)
+  while game.year() < 2 { game.advance() }
+  expect stories(game, [Place { plot: 10, level: 0 }], 1).contains("You left 210 apples")
+  expect year_page(game, 1).contains("A3    B  0.0 kg unpicked")
+}
+
+test "a limb that had a little pollen isn't marked as having none" {
+  place = Place { plot: 14, level: 0 }
+  game = june_after_grafting(13, place, :russet)
+  expect stories(game, [place], 2).contains("It had pollen on 1 of its 8 days")
+  expect year_page(game, 2).contains("E3    R  0.0 kg frosted")
+}
