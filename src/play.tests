@@ -183,3 +183,42 @@ test "the books blame the lack of a partner just when a limb's live blossom had 
       == (tally.frosted < tally.blossoms and not has_partner_with_buds(page, place))
   }
 }
+
+// Whether a reason on a year's page is true of the limb, and could account for what it gave.
+fn explains(reason: Str, page: Page, place: Place, is_open: Bool) -> Bool {
+  limb = page.orchard.limb(place)
+  tally = limb.tally
+  if tally.fruit_set() > 0 and tally.picked == 0 {
+    if tally.hanging == 0 { return reason == "stripped" }
+    return reason == if is_open { "hanging" } else { "unpicked" }
+  }
+
+  days = page.orchard.pollen_days(place.plot, limb.variety, page.sky)
+  match reason {
+    "new graft" => limb.growth is :scion
+    "no pollen" => days == 0 and tally.unpollinated > 0
+    "poor pollen" => days > 0 and tally.unpollinated > tally.picked
+    "frosted" => tally.frosted > 0 and tally.frosted >= tally.picked
+    "few buds" => 0 < 5 * tally.blossoms < limb.variety.full_buds
+    "gale" => 2 * tally.windfalls > tally.picked
+    else => limb.sale is some(sale) and reason == sale.grade().name
+  }
+}
+
+fn expect_true_reasons(game: Game, page: Page) {
+  rows = books.year_page(game, page.year).lines()
+  for place in all_places {
+    cell = rows[2 + place.plot].split_text(" kg ").list()[1 + place.level]
+    expect explains(cell.cut_text("  ").0, page, place, page.year == game.year())
+  }
+}
+
+test "every reason on a finished year's page explains its limb's yield" {
+  game = play_at_random(each(0..10), _ => {})
+  for page in game.pages { expect_true_reasons(game, page) }
+}
+
+test "every reason on the page of a thin bloom explains its limb's yield" {
+  game = play_to_a_thin_bloom(each(0..30), each(Variety.all))
+  expect_true_reasons(game, game.open_page())
+}
