@@ -73,9 +73,10 @@ pub fn year_page(game: Game, year: Int) -> Text {
   var rows: List<List<Text>> = [["Tree", "Bottom", "Middle", "Top"]]
   for plot, tree in page.orchard.trees {
     var row: List<Text> = [layout.plot_name(plot)]
-    for limb in tree.limbs {
+    for level, limb in tree.limbs {
       weight = kilos(picked_grams(limb)).pad_start(8)
-      row.push("{limb.variety.initial()}{weight} {verdict(limb, year == game.year())}")
+      reason = verdict(page, Place { plot, level }, year == game.year())
+      row.push("{limb.variety.initial()}{weight} {reason}")
     }
 
     rows.push(row)
@@ -87,19 +88,26 @@ pub fn year_page(game: Game, year: Int) -> Text {
 
 fn picked_grams(limb: Limb) -> Int { limb.sale?.grams() else 0 }
 
-fn verdict(limb: Limb, is_open: Bool) -> Text {
+fn verdict(page: Page, place: Place, is_open: Bool) -> Text {
+  limb = page.orchard.limb(place)
   tally = limb.tally
   if limb.growth is :scion { return "new graft" }
-  if tally.fruit_set() == 0 and tally.unpollinated > 0 { return "no pollen" }
-  if 2 * tally.frosted >= tally.blossoms { return "frosted" }
-  if 5 * tally.blossoms < limb.variety.full_buds { return "few buds" }
-  if tally.unpollinated > tally.fruit_set() { return "poor pollen" }
+
+  // A poor spring can't be why a limb that set fruit gave none.
   if tally.hanging > 0 {
     return if is_open { "hanging" } else { "unpicked" }
   }
 
+  if tally.fruit_set() > 0 and tally.picked == 0 { return "stripped" }
+  if tally.unpollinated > 0 and page.orchard.pollen_days(place.plot, limb.variety, page.sky) == 0 {
+    return "no pollen"
+  }
+
+  if 2 * tally.frosted >= tally.blossoms { return "frosted" }
+  if 5 * tally.blossoms < limb.variety.full_buds { return "few buds" }
+  if tally.unpollinated > tally.fruit_set() { return "poor pollen" }
   if 2 * tally.windfalls > tally.picked { return "gale" }
-  sale = limb.sale else return "stripped"
+  sale = limb.sale else panic("a limb that set nothing was frosted or short of pollen")
   sale.grade().name
 }
 
