@@ -124,3 +124,14 @@ test "a limb that had a little pollen isn't marked as having none" {
   expect stories(game, [place], 2).contains("It had pollen on 1 of its 8 days")
   expect year_page(game, 2).contains("E3    R  0.0 kg frosted")
 }
+
+test "a story tells of the sap that August's thinning freed on the tree's other limbs" {
+  var game = Game(2)
+  while game.month is not :august { game.advance() }
+  for level in 0..2 { game.work(Place { plot: 6, level }, :thin(0)) }
+  game.advance()
+  game.work(b2_top, :pick)
+  told = stories(game, [b2_top], 1).words().list().join(" ")
+  expect told.contains("480 apples of 115 g")  // They're 81 g if the other limbs are left alone.
+  expect told.contains("was shared among 1,440 until August's thinning left 480.")
+}
