@@ -222,3 +222,23 @@ test "every reason on the page of a thin bloom explains its limb's yield" {
   game = play_to_a_thin_bloom(each(0..30), each(Variety.all))
   expect_true_reasons(game, game.open_page())
 }
+
+fn number_after(words: Str, story: Str) -> Int? {
+  rest = try story.cut_text(words).1
+  rest.cut(' ').0.replace(",", "").trim_suffix(".").to_int()
+}
+
+test "the sharing of sap that a story tells of accounts for the weight of its apples" {
+  game = play_at_random(each(0..6), _ => {})
+  for page in game.pages {
+    for place in all_places {
+      sale = page.orchard.limb(place).sale else continue
+      story = story_of(game, place, page.year)
+      strength = number_after("sap suits ", story) else panic("the story gives the tree's strength")
+      early = number_after("shared among ", story) else panic("the story gives the tree's crop")
+      late = number_after("thinning left ", story) else early
+      by_september = 140 * strength / (strength + early) + 130 * strength / (strength + late)
+      expect by_september <= sale.grams_each < by_september + 30  // Autumn adds less than 30 g.
+    }
+  }
+}
