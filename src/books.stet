@@ -3,7 +3,7 @@ import ./games { Game, Page, good_year_kilos }
 import ./layout { Place }
 import ./market { Sale }
 import ./orchards { Orchard }
-import ./trees { Limb }
+import ./trees { Limb, Tree }
 import ./weather
 import ./wording { columns, counted, kilos, listed, paragraph, pounds }
 
@@ -196,18 +196,21 @@ fn growing(page: Page, place: Place) -> List<Text> {
   tally = tree.limbs[place.level].tally
   var lines = List<Text>()
   if tally.thinned_early > 0 { lines.push("You thinned {tally.thinned_early} in June.") }
-  if tally.midsummer_crop() > 0 {
-    lines.push(
-      "The tree's sap suits {tree.strength} apples, and was shared among {tree.midsummer_crop().with_commas()}."
-    )
-  }
-
+  if tally.midsummer_crop() > 0 { lines.push(sap_words(tree)) }
   if tally.thinned_late > 0 {
     lines.push("You thinned {tally.thinned_late} in August, too late for the next year's buds.")
   }
 
   if tally.windfalls > 0 { lines.push("The gale brought down {tally.windfalls}.") }
   lines
+}
+
+fn sap_words(tree: Tree) -> Text {
+  crop = tree.midsummer_crop()
+  sharing = "The tree's sap suits {tree.strength} apples, and was shared among {crop.with_commas()}"
+  thinned = tree.limbs.sum(limb => limb.tally.thinned_late)
+  if thinned == 0 { return "{sharing}." }
+  "{sharing} until August's thinning left {(crop - thinned).with_commas()}."
 }
 
 fn picking(page: Page, place: Place, is_open: Bool) -> List<Text> {

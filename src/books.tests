@@ -30,7 +30,8 @@ test "a limb's story runs from its buds to its sale" {
       It had pollen on 8 of its 10 days, from Miller (C1, B3). So 480 set, and 120
       didn't.
       You thinned 180 in June.
-      The tree's sap suits 630 apples, and was shared among 900.
+      The tree's sap suits 630 apples, and was shared among 900 until August's
+      thinning left 630.
       You thinned 90 in August, too late for the next year's buds.
       You picked 210 apples of 137 g, sold as table fruit at 42p a kilo for £12.08,
       less £2.10 in wages.
