@@ -30,3 +30,13 @@ test "the market gives only an outlook until the blossom is over" {
   game.advance()
   expect prices(game).lines()[4].words().list() == ["Cox", "11p", "105p", "157p"]
 }
+
+test "the pollen map doesn't count on the limb that a graft would replace" {
+  var game = Game(2)
+  for level, variety in [Variety.russet, Variety.cox, Variety.ashmead] {
+    game.work(Place { plot: 4, level }, :graft(variety))
+  }
+
+  // It takes all three to cover Grieve's 14 days. Without the Ashmead, 12 are left.
+  expect pollen(game.orchard, :grieve).lines()[1].ends_with("RCA  85%")
+}
