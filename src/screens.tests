@@ -40,3 +40,22 @@ test "the pollen map doesn't count on the limb that a graft would replace" {
   // It takes all three to cover Grieve's 14 days. Without the Ashmead, 12 are left.
   expect pollen(game.orchard, :grieve).lines()[1].ends_with("RCA  85%")
 }
+
+// Only Bramleys stand around E1, so all its pollen comes from its own limbs.
+test "the pollen map shows what the best graft on a tree really gets" {
+  var orchard = Orchard(1)
+  orchard.trees[4].graft(0, each(Variety.all))
+  orchard.trees[4].graft(1, each(Variety.all))
+  orchard.trees[4].graft(2, each(Variety.all))
+  for scion in Variety.all {
+    var best = 0
+    for level in 0..3 {
+      var later = copy orchard
+      later.trees[4].graft(level, scion)
+      later.pass_winter()
+      best = max(best, later.pollen_cover(4, scion, Weather {}))
+    }
+
+    expect pollen(orchard, scion).lines()[1].ends_with(" {best}%")
+  }
+}
