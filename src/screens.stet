@@ -106,17 +106,17 @@ fn limb_details(game: Game, place: Place) -> List<Text> {
 pub fn pollen(orchard: Orchard, variety: Variety?) -> Text {
   blooming = orchard.in_full_bloom()
   covers = grid(plot => {
-    tree = blooming.trees[plot]
-    var least = 100
-    for limb in tree.limbs {
-      least = min(least, blooming.pollen_cover(plot, variety else limb.variety, Weather {}))
+    cover = if variety is some(scion) {
+      best_graft_cover(blooming, plot, scion)
+    } else {
+      worst_limb_cover(blooming, plot)
     }
 
-    initials(tree) + "{least}%".pad_start(5)
+    initials(blooming.trees[plot]) + "{cover}%".pad_start(5)
   })
 
   subject = if variety is some(chosen) {
-    "{chosen.title} on each tree"
+    "{chosen.title} on each tree's best-served limb"
   } else {
     "each tree's worst-served limb"
   }
@@ -124,6 +124,27 @@ pub fn pollen(orchard: Orchard, variety: Variety?) -> Text {
   key = "How much of its bloom {subject} would have pollen for, if every limb flowers. Bees fly "
     + "within a tree and to the eight around it."
   "{covers}\n{paragraph(key)}"
+}
+
+fn worst_limb_cover(orchard: Orchard, plot: Plot) -> Int {
+  var worst = 100
+  for limb in orchard.trees[plot].limbs {
+    worst = min(worst, orchard.pollen_cover(plot, limb.variety, Weather {}))
+  }
+
+  worst
+}
+
+// A graft gets no pollen from the limb that it replaces.
+fn best_graft_cover(orchard: Orchard, plot: Plot, scion: Variety) -> Int {
+  var best = 0
+  for level in 0..layout.limbs_per_tree {
+    var grafted = copy orchard
+    grafted.trees[plot].graft(level, scion)
+    best = max(best, grafted.pollen_cover(plot, scion, Weather {}))
+  }
+
+  best
 }
 
 pub fn catalog() -> Text {
