@@ -23,6 +23,20 @@ pub type Session {
   claim every method { (old @game).pages.is_prefix_of(@game.pages) }
   claim every method except [respond, undo] { ledger.keeps_the_books(old @game, @game) }
 
+  // Undo can't reach a sale that was in the books when the month began.
+  claim ledger.keeps_the_books(month_start(@earlier, @game), @game)
+  claim every game in @earlier { ledger.keeps_the_books(@earlier[0], game) }
+  claim every method {
+    ledger.is_same_month(old @game, @game) or @earlier.is_empty()
+  }
+  claim every method {
+    ledger.keeps_the_books(month_start(old @earlier, old @game), month_start(@earlier, @game))
+  }
+
+spec fn month_start(earlier: [Game], now: Game) -> Game {
+  if earlier.is_empty() { now } else { earlier[0] }
+}
+
 pub fn Session.new(seed: Int) -> Session { Session { game: Game(seed) } }
 
 pub fn Session.opening(self) -> Text { "{news.welcome(@game.seed)}\n\n{news.of_month(@game)}" }
@@ -30,6 +44,9 @@ pub fn Session.opening(self) -> Text { "{news.welcome(@game.seed)}\n\n{news.of_m
 pub fn Session.respond(edit self, line: Str) -> Text {
   claim ledger.keeps_the_books(old @game, @game)
     or commands.parse(line, (old @game).orchard) returns :undo
+
+  // The score is final when the lease ends.
+  claim if (old @game).pages.size == 12 { @game == old @game }
 
   command = commands.parse(line, @game.orchard) catch misread {
     return wording.paragraph(misread.message)
