@@ -130,3 +130,15 @@ test "nothing that the player has seen changes the odds of the weather to come" 
     }
   }
 }
+
+test "a good year takes 1,300 kg, and one apple less won't do" {
+  var page = Game(1).open_page()
+  for edit tree in page.orchard.trees {
+    tree.limbs[0].sale = Sale { apples: 500, grams_each: 130, pence_per_kilo: 50 }
+  }
+
+  expect page.is_good()
+
+  page.orchard.trees[0].limbs[0].sale = Sale { apples: 499, grams_each: 130, pence_per_kilo: 50 }
+  expect not page.is_good()
+}
