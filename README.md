@@ -60,7 +60,8 @@ in src/rules/, with their own numbers, and the game is proved to follow them.
 **Pollen**
 - A limb sets fruit only if, on a day that it's in flower, a compatible variety has at least 10 open
   blossoms that the frost hasn't killed, on the same or a neighboring tree.
-- Its live blossom sets for just the share of its days that had such pollen, rounded down.
+- Its live blossom sets for the share of its days that had such pollen, rounded down to a whole
+  percent, and then to a whole apple.
 
 **Sap**
 - The months come in order, and a year gives each tree each spell's sap once, shared among the
@@ -73,7 +74,8 @@ in src/rules/, with their own numbers, and the game is proved to follow them.
 - A heavier crop never gives more buds. 23 more apples on a tree always give fewer, until a limb is
   down to its last 4%.
 - Twice a comfortable crop leaves any variety at most 34% of its buds, and the old ones 4%. A
-  comfortable crop leaves at least 40%, a year's rest all of them, and no crop leaves none.
+  comfortable crop leaves at least 40%, and a year's rest all of them. A limb always keeps a few.
+  A graft makes half as many for its first bloom.
 - Every game has one black frost, in year 3, 4 or 5, and nothing sets that year. The next March,
   every limb has all its buds, or half if it was grafted in the frost's year.
 
@@ -90,6 +92,7 @@ in src/rules/, with their own numbers, and the game is proved to follow them.
 - A sale stays in the books, unless you `undo` it in the same month.
 - A year's page is that year as it stood at the end of October, with its own weather and prices.
   Nothing that you type changes it afterward.
+- Once the lease is over, nothing that you type changes the orchard or your cash.
 
 The proofs are about the numbers that the game keeps, and not the words that it prints. They take
 each variety's days, buds and price from the game's own table, and each year's weather from the
@@ -98,10 +101,11 @@ game's own dice.
 ## What's only tested
 
 - That a typed line becomes the right jobs on the right limbs, how far `thin` goes without a number,
-  how far `next` skips, that `undo` restores the game exactly, and that work stops with the lease.
+  how far `next` skips, and that `undo` restores the game exactly.
 - All that the screens and books print, including which trees they name as a limb's pollinators.
 - A year's weight of eating apples, and when the orchard counts as restored.
-- How often frosts and gales come, and that the weather stays hidden until it has happened.
+- How often frosts and gales come, that the weather stays hidden until it has happened, and that the
+  trees don't foretell it.
 - That thinning in June tames the swing over several years. Simple computer players check that the
   game can be won, and that it nearly always takes both grafting and timely thinning.
 
