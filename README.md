@@ -75,7 +75,7 @@ in src/rules/, with their own numbers, and the game is proved to follow them.
   down to its last 4%.
 - Twice a comfortable crop leaves any variety at most 34% of its buds, and the old ones 4%. A
   comfortable crop leaves at least 40%, and a year's rest all of them. A limb always keeps a few.
-  A graft makes half as many for its first bloom.
+  For a graft's first bloom, these are shares of half a grown limb's buds.
 - Every game has one black frost, in year 3, 4 or 5, and nothing sets that year. The next March,
   every limb has all its buds, or half if it was grafted in the frost's year.
 
