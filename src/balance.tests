@@ -67,3 +67,20 @@ test "the orchard is restored by its first four harvests in a row of 1,300 kg" {
   marks = game.pages.map(page => if page.good_kilos() >= 1300 { "+" } else { "-" }).join("")
   expect game.restored_in() == marks.find_bytes("++++").map(at => at + 4)
 }
+
+// These figures are from the game as it was before hands, candles and hedges were for sale.
+test "a player who buys only grafts has the same crops and cash as ever" {
+  played = [0, 2, 8, 13].map(seed => thorough.play(seed))
+  expect played.map(game => (game.pages.sum(page => page.good_kilos()), game.pence))
+    == [(13_772, 1_608_863), (13_062, 1_579_397), (14_513, 1_525_285), (13_179, 1_401_698)]
+}
+
+test "a player who only picks has the same losses to frost and gale as ever" {
+  losses = [0, 2, 8, 13].map(seed => {
+    pages = Player {}.play(seed).pages
+    frosted = pages.sum(page => page.orchard.total(limb => limb.tally.frosted))
+    (frosted, pages.sum(page => page.orchard.total(limb => limb.tally.windfalls)))
+  })
+
+  expect losses == [(56_369, 8129), (49_975, 0), (45_753, 23_480), (34_500, 17_993)]
+}
