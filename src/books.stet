@@ -1,5 +1,5 @@
 // The harvest books, which explain each limb's yield.
-import ./games { Game, Page, good_year_kilos }
+import ./games { Game, Page, Spending, good_year_kilos }
 import ./layout { Place }
 import ./market { Sale }
 import ./orchards { Orchard }
@@ -25,7 +25,10 @@ fn missing_page(pages: [Page], year: Int) -> Text? {
 
 pub fn summary(game: Game) -> Text {
   pages = written_pages(game)
-  if pages.is_empty() { return nothing_written }
+  if pages.is_empty() {
+    if game.spent == Spending {} { return nothing_written }
+    return "{nothing_written}\n{paragraph(accounts(game, pages))}"
+  }
 
   var rows: List<List<Text>> = [["Year", "Weather", "Set", "Prices", "Cleared", "Eating kg"]]
   for page in pages {
@@ -46,8 +49,18 @@ pub fn summary(game: Game) -> Text {
 
 fn accounts(game: Game, pages: [Page]) -> Text {
   "You began with {pounds(games.starting_pence)}, cleared {pounds(pages.sum(page => page.profit()))} "
-    + "and spent {pounds(game.grafts_made * games.graft_pence)} on grafts, which leaves {pounds(game.pence)}."
+    + "and spent {spending_words(total_spent(game))}, which leaves {pounds(game.pence)}."
 }
+
+// This counts March's spending too, which comes before its year's page is written.
+fn total_spent(game: Game) -> Spending {
+  var total = game.spent
+  for page in game.pages { total.grafts += page.spent.grafts }
+
+  total
+}
+
+fn spending_words(spent: Spending) -> Text { "{pounds(spent.grafts)} on grafts" }
 
 fn weather_words(sky: weather.Weather) -> Text {
   if sky.frost == some(weather.black_frost) { return "BLACK FROST" }
@@ -83,7 +96,8 @@ pub fn year_page(game: Game, year: Int) -> Text {
   }
 
   heading = "Year {year}. Weather: {weather_words(page.sky)}. Prices: {page.market.price_level()}%."
-  "{heading}\n{columns(rows)}\nFor a tree's whole story, try: book B2 {year}"
+  spending = paragraph("You spent {spending_words(page.spent)}.")
+  "{heading}\n{columns(rows)}\n{spending}\nFor a tree's whole story, try: book B2 {year}"
 }
 
 fn picked_grams(limb: Limb) -> Int { limb.sale?.grams() else 0 }

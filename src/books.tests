@@ -136,3 +136,19 @@ test "a story tells of the sap that August's thinning freed on the tree's other 
   expect told.contains("480 apples of 115 g")  // They're 81 g if the other limbs are left alone.
   expect told.contains("was shared among 1,440 until August's thinning left 480.")
 }
+
+fn unwrapped(text: Str) -> Text { text.words().list().join(" ") }
+
+test "a year's page has its own spending, and the totals count March's at once" {
+  var game = Game(2)
+  game.work(a1_bottom, :graft(:cox))
+  expect unwrapped(summary(game)).contains("spent £30.00 on grafts")
+
+  while game.year() < 2 { game.advance() }
+  game.work_on_b2(:graft(:cox))
+  expect unwrapped(summary(game)).contains("spent £120.00 on grafts")
+
+  game.advance()
+  expect year_page(game, 1).contains("You spent £30.00 on grafts")
+  expect year_page(game, 2).contains("You spent £90.00 on grafts")
+}

@@ -49,8 +49,13 @@ pub fn Month.allows(self, job: Job) -> Bool {
   }
 }
 
+pub type Pence = Int where it >= 0
+
+// What was paid for each kind of thing.
+pub data Spending { grafts: Pence = 0 }
+
 // One year in the harvest books: the orchard as it stood when picking ended, and what it met.
-pub data Page { year: Int, sky: Weather, market: Market, orchard: Orchard }
+pub data Page { year: Int, sky: Weather, market: Market, orchard: Orchard, spent: Spending }
 
 pub fn Page.good_kilos(self) -> Int { @orchard.sales().sum(sale => sale.good_grams()) / 1000 }
 
@@ -67,7 +72,7 @@ pub type Game {
   pub readonly month: Month = :march,
   pub readonly hours: Size = Month.march.hours,
   pub readonly pence: Int = starting_pence,
-  pub readonly grafts_made: Size = 0,
+  pub readonly spent: Spending = Spending {},  // This year's.
   pub readonly orchard: Orchard,
   pub readonly market: Market = Market { valley_crop: 0 },  // In March, it's still last year's.
   pub readonly pages: List<Page> = [],
@@ -78,9 +83,10 @@ pub type Game {
   // The books account for every penny.
   claim @pence
     == 15_000
-      - 3000 * @grafts_made
       + @pages.sum(page => ledger.earnings(page.orchard))
       + ledger.earnings(@orchard)
+      - @pages.sum(page => ledger.outlay(page.spent))
+      - ledger.outlay(@spent)
 
   // Every apple that's picked is in a sale, and each year begins with none.
   claim ledger.records_every_picking(@orchard)
@@ -133,7 +139,7 @@ pub fn Game.sky_so_far(self) -> Weather {
 
 // This year's page, as far as it has been written.
 pub fn Game.open_page(self) -> Page {
-  Page { year: @year(), sky: @sky_so_far(), market: @market, orchard: @orchard }
+  Page { year: @year(), sky: @sky_so_far(), market: @market, orchard: @orchard, spent: @spent }
 }
 
 // What a limb's apples would fetch today.
@@ -188,13 +194,17 @@ pub fn Game.work(edit self, place: Place, job: Job) {
   // Cash moves only for a graft, or by a sale that's made at the price on offer and written down.
   claim if succeeds {
     match job {
-      :graft(_) => @pence == old @pence - graft_pence and @grafts_made == old @grafts_made + 1
+      :graft(_) => @pence == old @pence - graft_pence
       :thin(_) => @pence == old @pence
       :pick => @orchard.limb(place).sale is some(sale)
         and sale == (old self).offer(place)
         and @pence == old @pence + sale.profit()
     }
   }
+
+  // A graft is written down as a graft.
+  claim @spent == Spending { ..old @spent, grafts: @spent.grafts }
+  claim @spent.grafts == old @spent.grafts + if succeeds and job is :graft(_) { 3000 } else { 0 }
 
   proof ledger.no_sum_can_overflow(self)
   if not @month.allows(job) { fail Refusal.wrong_month }
@@ -215,7 +225,7 @@ fn Game.graft(edit self, place: Place, variety: Variety) {
 
   @hours -= graft_hours
   @pence -= graft_pence
-  @grafts_made += 1
+  @spent.grafts += graft_pence
   @orchard.trees[place.plot].graft(place.level, variety)
   proof ledger.earnings_follow_sales(old @orchard, @orchard)
 }
@@ -253,7 +263,8 @@ pub fn Game.advance(edit self) {
   require not @is_over()
 
   claim never panics
-  claim @seed == old @seed, @pence == old @pence, @grafts_made == old @grafts_made
+  claim @seed == old @seed, @pence == old @pence
+  claim @spent == if old @month is :october { Spending {} } else { old @spent }
   claim @month == seasons.month_after(old @month), @hours == seasons.hours_in(@month)
   claim seasons.has_passed(old @month, (old self).sky(), old @orchard, @orchard)
 
@@ -266,6 +277,7 @@ pub fn Game.advance(edit self) {
           sky: weather.of_year(@seed, (old @pages).size + 1),
           market: old @market,
           orchard: old @orchard,
+          spent: old @spent,
         },
       ]
   } else {
@@ -318,6 +330,7 @@ pub fn Game.advance(edit self) {
     }
     :october => {
       @pages.push(@open_page())
+      @spent = Spending {}
       @orchard.pass_winter()
       @month = :march
     }

@@ -70,8 +70,9 @@ test "each limb sets exactly the fruit that its pollen allows" {
 
 test "the books account for every penny, and every apple that was sold" {
   _ = play_at_random(each(0..20), game => {
-    var pence = 15_000 - 3000 * game.grafts_made
+    var pence = 15_000
     for page in game.pages + [game.open_page()] {
+      pence -= page.spent.grafts
       for place in all_places {
         limb = page.orchard.limb(place)
         expect limb.tally.picked == (limb.sale?.apples else 0)

@@ -1,5 +1,5 @@
 // What's written in the harvest books, and that it stays written.
-import ../games { Game, Month }
+import ../games { Game, Month, Spending }
 import ../layout { Level, Place, Plot, all_places }
 import ../orchards { Orchard }
 import ../trees { Limb }
@@ -48,6 +48,9 @@ pub spec fn earnings(orchard: Orchard) -> Int {
   all_places.sum(place => limb_earnings(orchard, place))
 }
 
+// What one year's purchases add up to.
+pub spec fn outlay(spent: Spending) -> Int { spent.grafts }
+
 pub proof fn earnings_follow_sales(was: Orchard, now: Orchard) {
   claim if has_no_sales(now) { earnings(now) == 0 }
   claim if every plot: Plot, level: Level {
@@ -95,7 +98,7 @@ pub proof fn sales_add_up(orchard: Orchard, places: [Place]) {
 }
 
 pub proof fn no_sum_can_overflow(game: Game) {
-  claim game.pence + 3000 * game.grafts_made <= 100_000_000
+  claim game.pence + outlay(game.spent) <= 100_000_000
   claim every plot: Plot { game.orchard.trees[plot].apple_grams <= 300 }
 
   earnings_have_a_limit(game.orchard, game.month, game.market.valley_crop)
