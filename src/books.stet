@@ -55,12 +55,17 @@ fn accounts(game: Game, pages: [Page]) -> Text {
 // This counts March's spending too, which comes before its year's page is written.
 fn total_spent(game: Game) -> Spending {
   var total = game.spent
-  for page in game.pages { total.grafts += page.spent.grafts }
+  for page in game.pages {
+    total.grafts += page.spent.grafts
+    total.hands += page.spent.hands
+  }
 
   total
 }
 
-fn spending_words(spent: Spending) -> Text { "{pounds(spent.grafts)} on grafts" }
+fn spending_words(spent: Spending) -> Text {
+  listed(["{pounds(spent.grafts)} on grafts", "{pounds(spent.hands)} on hands"])
+}
 
 fn weather_words(sky: weather.Weather) -> Text {
   if sky.frost == some(weather.black_frost) { return "BLACK FROST" }

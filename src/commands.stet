@@ -1,6 +1,6 @@
 // Reads a line that the player typed.
 import printf
-import ./games { Month }
+import ./games { Month, Purchase }
 import ./layout { Place, all_places }
 import ./orchards { Orchard }
 import ./varieties { Count, Variety }
@@ -10,6 +10,7 @@ pub type Order = graft(Variety) | thin(keep: Count?) | pick
 
 pub type Command =
   | work(List<Place>, Order)
+  | buy(List<Purchase>)
   | next(until: Month?)
   | undo
   | quit
@@ -33,6 +34,7 @@ pub fn parse(line: Str, orchard: Orchard) -> Command {
     "graft" => parse_graft(rest, orchard)
     "thin" => parse_thin(rest, orchard)
     "pick" => :work(parse_limbs(rest, orchard), :pick)
+    "hire" => :buy(parse_hands(rest))
     "next" | "n" => parse_next(rest)
     "undo" => alone(words, :undo)
     "quit" | "exit" => alone(words, :quit)
@@ -71,6 +73,15 @@ fn parse_thin(words: [Str], orchard: Orchard) -> Command {
   }
 
   fail Misread { message: "Leave from 0 to 600 apples on each limb, as in: thin B2 to 150" }
+}
+
+fn parse_hands(words: [Str]) -> List<Purchase> {
+  if words.is_empty() { return [:hand] }
+  if words is [word] and word.to_int() is some(count) and 1 <= count <= games.most_hands {
+    return List.filled(count, Purchase.hand)
+  }
+
+  fail Misread { message: "Hire from 1 to {games.most_hands} hands, as in: hire 2" }
 }
 
 fn parse_next(words: [Str]) -> Command {

@@ -41,6 +41,12 @@ test "a line that's partly wrong is refused whole" {
     "thin b2 to 601",
     "thin b2 to 99999999999999999999",
     "thin b2 to 5 b3",
+    "hire 0",
+    "hire 4",
+    "hire -1",
+    "hire two",
+    "hire 1 1",
+    "hire 99999999999999999999",
   )
   expect typed(line) fails Misread { .. }
 }
@@ -53,3 +59,4 @@ expect typed("pollen") == :show(:pollen(none)) and typed("pollen Cox") == :show(
 expect typed("look") == :show(:map) and typed("look b2.3") == :show(:look([b2_top]))
 expect typed("book") == :book(:summary) and typed("book 3") == :book(:year(3))
 expect typed("book b2.3 3") == :book(:limbs([b2_top], 3))
+expect typed("hire") == :buy([:hand]) and typed("Hire 3") == :buy([:hand, :hand, :hand])

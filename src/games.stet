@@ -18,6 +18,9 @@ pub const starting_pence = 15_000
 pub const graft_pence = 3000
 pub const graft_hours = 5
 pub const apples_thinned_per_hour = 50
+pub const most_hands = 3
+pub const hand_pence: [Int; most_hands] = [15_000, 30_000, 45_000]  // A month's first, and so on.
+pub const hand_hours = 40
 
 // The months in which the player has something to decide. Pickers are hired, so take no hours.
 pub table Month | title: Str  | hours: Size {
@@ -31,6 +34,9 @@ pub table Month | title: Str  | hours: Size {
 // A job on one limb.
 pub type Job = graft(Variety) | thin(keep: Count) | pick
 
+// A job that isn't on any one limb.
+pub type Purchase = | hand
+
 pub table Refusal   | message: Str {
   wrong_month       | "it's the wrong month for that"
   no_hours          | "you don't have the hours left this month"
@@ -39,6 +45,7 @@ pub table Refusal   | message: Str {
   nothing_to_thin   | "there are no more apples there than that"
   nothing_to_pick   | "there's nothing there to pick"
   not_worth_picking | "the apples wouldn't pay for their picking"
+  no_more_hands     | "there are only three to be had in a month"
 }
 
 pub fn Month.allows(self, job: Job) -> Bool {
@@ -52,7 +59,7 @@ pub fn Month.allows(self, job: Job) -> Bool {
 pub type Pence = Int where it >= 0
 
 // What was paid for each kind of thing.
-pub data Spending { grafts: Pence = 0 }
+pub data Spending { grafts: Pence = 0, hands: Pence = 0 }
 
 // One year in the harvest books: the orchard as it stood when picking ended, and what it met.
 pub data Page { year: Int, sky: Weather, market: Market, orchard: Orchard, spent: Spending }
@@ -71,6 +78,7 @@ pub type Game {
   pub readonly seed: Int,
   pub readonly month: Month = :march,
   pub readonly hours: Size = Month.march.hours,
+  pub readonly hands: Size = 0,  // Those hired this month.
   pub readonly pence: Int = starting_pence,
   pub readonly spent: Spending = Spending {},  // This year's.
   pub readonly orchard: Orchard,
@@ -258,6 +266,23 @@ fn Game.pick(edit self, place: Place) {
   proof ledger.earnings_after_one_change(old @orchard, @orchard, place)
 }
 
+pub fn Game.buy(edit self, purchase: Purchase) {
+  match purchase {
+    :hand => @hire()
+  }
+}
+
+fn Game.hire(edit self) {
+  if @month is not :june | :august { fail Refusal.wrong_month }
+  price = hand_pence.get(@hands) else fail Refusal.no_more_hands
+  if @pence < price { fail Refusal.no_money }
+
+  @pence -= price
+  @spent.hands += price
+  @hands += 1
+  @hours += hand_hours
+}
+
 // Lets time pass until the next month in which there's something to decide.
 pub fn Game.advance(edit self) {
   require not @is_over()
@@ -337,6 +362,7 @@ pub fn Game.advance(edit self) {
   }
 
   @hours = @month.hours
+  @hands = 0
   proof {
     ledger.time_leaves_sales_alone(old @month, sky, old @orchard, @orchard)
     seasons.time_stays_within_the_sap(old @month, sky, old @orchard, @orchard)

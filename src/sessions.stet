@@ -1,10 +1,11 @@
 // One sitting at the game: each line that the player types gets one reply.
 import ./books
 import ./commands { Chapter, Command, Order, Screen }
-import ./games { Game, Month }
+import ./games { Game, Month, Purchase }
 import ./layout { Place }
 import ./news
 import ./orders
+import ./purchases
 import ./rules/ledger
 import ./screens
 import ./wording { pounds }
@@ -58,6 +59,7 @@ pub fn Session.respond(edit self, line: Str) -> Text {
 
   match command {
     :work(places, order) => @work(places, order)
+    :buy(wanted) => @buy(wanted)
     :next(until) => @wait(until)
     :undo => @undo()
     :show(screen) => show(@game, screen)
@@ -91,11 +93,24 @@ fn read_books(game: Game, chapter: Chapter) -> Text {
 }
 
 fn Session.work(edit self, places: [Place], order: Order) -> Text {
-  before = @game
-  report = orders.carry_out(edit @game, places, order)
-  if @game == before { return report }
+  var game = @game
+  report = orders.carry_out(edit game, places, order)
+  @move_to(game, report)
+}
 
-  @earlier.push(before)
+fn Session.buy(edit self, wanted: [Purchase]) -> Text {
+  var game = @game
+  report = purchases.carry_out(edit game, wanted)
+  @move_to(game, report)
+}
+
+// A whole order is one step for undo, unless it changed nothing.
+fn Session.move_to(edit self, take game: Game, report: Str) -> Text {
+  proved require ledger.is_same_month(@game, game), ledger.keeps_the_books(@game, game)
+
+  if game == @game { return report }
+
+  @earlier.push(replace(edit @game, game))
   @is_warned = false
   "{report}\n{screens.status(@game)}"
 }

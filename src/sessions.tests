@@ -74,7 +74,7 @@ test "undo takes back a sale with its money, but not once the month is over" {
   unsold = session.say("next; thin b2; next september; book")
   sold = session.say("pick b2.3; book")
   expect sold.replace("\n", " ")
-    .ends_with("cleared £9.80 and spent £0.00 on grafts, which leaves £159.80.")
+    .ends_with("cleared £9.80 and spent £0.00 on grafts and £0.00 on hands, which leaves £159.80.")
   expect session.say("undo; book") == unsold
   expect session.say("pick b2.3; next; undo; book b2.3").contains("You picked 210 apples of 135 g")
   expect session.game.pence == 15_980
@@ -143,4 +143,65 @@ test "typed orders and undo do just what their jobs would, for a whole lease" {
 
   _ = session.say("graft all cox; undo; next")
   expect session.game == model
+}
+
+fn Session.pence_and_hours(self) -> (Int, Int) { (@game.pence, @game.hours) }
+
+// Does no more work, and lets any fruit rot.
+fn Session.idle_until(edit self, year: Int, month: Month) {
+  while @game.year() != year or @game.month != month { _ = @respond("next") }
+}
+
+// Thins and picks each year, which earns enough for anything by year 10.
+fn Session.earn_until(edit self, year: Int) {
+  while @game.year() < year { _ = @say("thin all; pick all; next") }
+}
+
+const six_trees = "B2 C2 B3 C3 D3 E3"
+
+test "a hand hired in June thins in time for the buds" {
+  var session = Session(2)
+  expect session.say("next; hire 2") == """
+    Hired 1 hand for £150.00, which adds 40 hours to this month.
+    Left 1 hand unhired: you can't afford it.
+    == June, year 1 of 12: £0.00, 120 hours left ==
+    """
+  expect session.say("thin {six_trees}").count("-> 100%") == 6
+  expect session.game.hours == 0
+  expect session.say("next").starts_with("== August, year 1 of 12: £0.00, 80 hours left ==")
+
+  session.idle_until(2, :march)
+  expect session.game.orchard.trees[14].limbs.all(limb => limb.tally.blossoms == 270)
+}
+
+test "a hand hired in August is too late for the buds" {
+  var session = Session(2)
+  _ = session.say("next august; hire; thin {six_trees}")
+  expect session.pence_and_hours() == (0, 0)
+
+  session.idle_until(2, :march)
+  expect session.game.orchard.trees[14].limbs.all(limb => limb.tally.blossoms == 24)
+}
+
+test "undo takes back a hand, with the hours and the higher price of the next" {
+  var session = Session(2)
+  _ = session.say("next; hire; thin B2; undo")
+  expect session.pence_and_hours() == (0, 120)
+  _ = session.say("undo")
+  expect session.pence_and_hours() == (15_000, 80)
+  _ = session.say("hire")
+  expect session.pence_and_hours() == (0, 120)
+}
+
+test "a month has three hands, each dearer than the last, and their unused hours are lost" {
+  var session = Session(each(0, 2, 8))
+  session.earn_until(10)
+  pence = session.game.pence
+  _ = session.say("next; {each("hire 3", "hire; hire 2", "hire 2; hire 3")}")
+  expect session.pence_and_hours() == (pence - 90_000, 200)
+  expect session.say("hire") == "Left 1 hand unhired: there are only three to be had in a month."
+
+  _ = session.say("next; hire")
+  expect session.pence_and_hours() == (pence - 105_000, 120)
+  expect session.say("book 10").contains("£1,050.00 on hands")
 }
