@@ -58,13 +58,18 @@ fn total_spent(game: Game) -> Spending {
   for page in game.pages {
     total.grafts += page.spent.grafts
     total.hands += page.spent.hands
+    total.candles += page.spent.candles
   }
 
   total
 }
 
 fn spending_words(spent: Spending) -> Text {
-  listed(["{pounds(spent.grafts)} on grafts", "{pounds(spent.hands)} on hands"])
+  listed([
+    "{pounds(spent.grafts)} on grafts",
+    "{pounds(spent.hands)} on hands",
+    "{pounds(spent.candles)} on candles",
+  ])
 }
 
 fn weather_words(sky: weather.Weather) -> Text {

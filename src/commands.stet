@@ -35,6 +35,7 @@ pub fn parse(line: Str, orchard: Orchard) -> Command {
     "thin" => parse_thin(rest, orchard)
     "pick" => :work(parse_limbs(rest, orchard), :pick)
     "hire" => :buy(parse_hands(rest))
+    "candles" => :buy(parse_candles(rest, orchard))
     "next" | "n" => parse_next(rest)
     "undo" => alone(words, :undo)
     "quit" | "exit" => alone(words, :quit)
@@ -82,6 +83,13 @@ fn parse_hands(words: [Str]) -> List<Purchase> {
   }
 
   fail Misread { message: "Hire from 1 to {games.most_hands} hands, as in: hire 2" }
+}
+
+// A tree is asked for once, however many of its limbs are named.
+fn parse_candles(words: [Str], orchard: Orchard) -> List<Purchase> {
+  var wanted = List<Purchase>()
+  for place in parse_limbs(words, orchard) { _ = wanted.push_unique(:candles(place.plot)) }
+  wanted
 }
 
 fn parse_next(words: [Str]) -> Command {

@@ -41,6 +41,8 @@ test "a line that's partly wrong is refused whole" {
     "thin b2 to 601",
     "thin b2 to 99999999999999999999",
     "thin b2 to 5 b3",
+    "candles",
+    "candles b2 f1",
     "hire 0",
     "hire 4",
     "hire -1",
@@ -60,3 +62,4 @@ expect typed("look") == :show(:map) and typed("look b2.3") == :show(:look([b2_to
 expect typed("book") == :book(:summary) and typed("book 3") == :book(:year(3))
 expect typed("book b2.3 3") == :book(:limbs([b2_top], 3))
 expect typed("hire") == :buy([:hand]) and typed("Hire 3") == :buy([:hand, :hand, :hand])
+expect typed("candles c4.2 b2 c4.1") == :buy([:candles(17), :candles(6)])

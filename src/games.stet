@@ -21,6 +21,7 @@ pub const apples_thinned_per_hour = 50
 pub const most_hands = 3
 pub const hand_pence: [Int; most_hands] = [15_000, 30_000, 45_000]  // A month's first, and so on.
 pub const hand_hours = 40
+pub const candles_pence = 1000
 
 // The months in which the player has something to decide. Pickers are hired, so take no hours.
 pub table Month | title: Str  | hours: Size {
@@ -35,7 +36,7 @@ pub table Month | title: Str  | hours: Size {
 pub type Job = graft(Variety) | thin(keep: Count) | pick
 
 // A job that isn't on any one limb.
-pub type Purchase = | hand
+pub type Purchase = hand | candles(Plot)
 
 pub table Refusal   | message: Str {
   wrong_month       | "it's the wrong month for that"
@@ -46,6 +47,8 @@ pub table Refusal   | message: Str {
   nothing_to_pick   | "there's nothing there to pick"
   not_worth_picking | "the apples wouldn't pay for their picking"
   no_more_hands     | "there are only three to be had in a month"
+  has_candles       | "there are candles there already"
+  no_buds           | "there are no buds there to save"
 }
 
 pub fn Month.allows(self, job: Job) -> Bool {
@@ -59,7 +62,7 @@ pub fn Month.allows(self, job: Job) -> Bool {
 pub type Pence = Int where it >= 0
 
 // What was paid for each kind of thing.
-pub data Spending { grafts: Pence = 0, hands: Pence = 0 }
+pub data Spending { grafts: Pence = 0, hands: Pence = 0, candles: Pence = 0 }
 
 // One year in the harvest books: the orchard as it stood when picking ended, and what it met.
 pub data Page { year: Int, sky: Weather, market: Market, orchard: Orchard, spent: Spending }
@@ -269,6 +272,7 @@ fn Game.pick(edit self, place: Place) {
 pub fn Game.buy(edit self, purchase: Purchase) {
   match purchase {
     :hand => @hire()
+    :candles(plot) => @set_candles(plot)
   }
 }
 
@@ -281,6 +285,17 @@ fn Game.hire(edit self) {
   @spent.hands += price
   @hands += 1
   @hours += hand_hours
+}
+
+fn Game.set_candles(edit self, plot: Plot) {
+  if @month is not :march { fail Refusal.wrong_month }
+  if @orchard.trees[plot].has_candles { fail Refusal.has_candles }
+  if @orchard.trees[plot].blossoms() == 0 { fail Refusal.no_buds }
+  if @pence < candles_pence { fail Refusal.no_money }
+
+  @pence -= candles_pence
+  @spent.candles += candles_pence
+  @orchard.trees[plot].has_candles = true
 }
 
 // Lets time pass until the next month in which there's something to decide.

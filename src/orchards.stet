@@ -51,13 +51,17 @@ pub fn Orchard.sales(self) -> List<Sale> {
   all_places.filter_map(place => @limb(place).sale)
 }
 
+fn Orchard.frost_loss(self, place: Place, sky: Weather) -> Percent {
+  sky.frost_loss(@limb(place).variety, place.height(), @trees[place.plot].has_candles)
+}
+
 // Whether the bees visit a limb on that day in May.
 pub fn Orchard.is_in_bloom(self, place: Place, day: Int, sky: Weather) -> Bool {
   claim result == (pollen.live(self, place.plot, place.level, day, sky) >= 10)
 
   limb = @limb(place)
   has_frozen = sky.frost is some(frost) and frost.night <= day
-  loss = if has_frozen { sky.frost_loss(limb.variety, place.height()) } else { 0 }
+  loss = if has_frozen { @frost_loss(place, sky) } else { 0 }
   limb.variety.blooms_on(day) and tallies.survivors(limb.tally.blossoms, loss) >= blossoms_for_bees
 }
 
@@ -131,7 +135,7 @@ fn Orchard.limb_after_bloom(self, plot: Plot, level: Level, sky: Weather) -> Lim
   claim @may_bloom_into(plot, level, sky, result)
 
   limb = @trees[plot].limbs[level]
-  frost_loss = sky.frost_loss(limb.variety, Place { plot, level }.height())
+  frost_loss = @frost_loss(Place { plot, level }, sky)
   cover = @pollen_cover(plot, limb.variety, sky)
   Limb { ..limb, tally: Tally.after_bloom(limb.tally.blossoms, frost_loss, cover) }
 }

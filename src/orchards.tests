@@ -34,6 +34,16 @@ test "a frozen limb gives no more pollen" {
   }) == 0
 }
 
+test "blossom that candles saved gives pollen to the trees around" {
+  var orchard = all_of(:ashmead)
+  orchard.trees[19].limbs[0] = Tree(:miller, 600).limbs[0]
+  frosty = Weather { frost: weather.Frost { night: 12, degrees: 4 } }
+  expect orchard.after_bloom(frosty).bearing_trees() == ""
+
+  orchard.trees[19].has_candles = true
+  expect orchard.after_bloom(frosty).bearing_trees() == "D3 E3 D4 E4"
+}
+
 test "three of the old trees are barren for want of pollen" (seed: Int) {
   expect Orchard(seed).after_bloom(kind).bearing_trees()
     == "B1 C1 D1 A2 B2 C2 D2 A3 B3 C3 D3 E3 A4 B4 C4 D4 E4"

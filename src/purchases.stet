@@ -1,7 +1,8 @@
-// Carries out an order for hands, and reports what came of it.
+// Carries out an order for hands or candles, and reports what came of it.
 import ./games { Game, Purchase, Refusal }
+import ./layout
 import ./rules/ledger
-import ./wording { counted, paragraph, pounds }
+import ./wording { counted, listed, paragraph, pounds }
 
 // Takes the purchases, which are all of one kind, in turn. One that's refused is skipped, and the
 // report says why.
@@ -32,11 +33,22 @@ fn receipt(bought: [Purchase], pence: Int) -> Text {
   match bought[0] {
     :hand => "Hired {counted(bought.size, "hand")} for {pounds(pence)}, which adds "
       + "{bought.size * games.hand_hours} hours to this month."
+    :candles(_) => "Set candles under {sites(bought)} for {pounds(pence)}."
   }
 }
 
 fn left_undone(refused: [Purchase]) -> Text {
   match refused[0] {
     :hand => "{counted(refused.size, "hand")} unhired"
+    :candles(_) => "{sites(refused)} alone"
+  }
+}
+
+fn sites(purchases: [Purchase]) -> Text { listed(purchases.filter_map(site)) }
+
+fn site(purchase: Purchase) -> Text? {
+  match purchase {
+    :hand => none
+    :candles(plot) => layout.plot_name(plot)
   }
 }

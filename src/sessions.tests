@@ -73,8 +73,9 @@ test "undo takes back a sale with its money, but not once the month is over" {
   var session = Session(2)
   unsold = session.say("next; thin b2; next september; book")
   sold = session.say("pick b2.3; book")
-  expect sold.replace("\n", " ")
-    .ends_with("cleared £9.80 and spent £0.00 on grafts and £0.00 on hands, which leaves £159.80.")
+  expect sold.replace("\n", " ").ends_with(
+    "cleared £9.80 and spent £0.00 on grafts, £0.00 on hands and £0.00 on candles, which leaves £159.80."
+  )
   expect session.say("undo; book") == unsold
   expect session.say("pick b2.3; next; undo; book b2.3").contains("You picked 210 apples of 135 g")
   expect session.game.pence == 15_980
@@ -204,4 +205,51 @@ test "a month has three hands, each dearer than the last, and their unused hours
   _ = session.say("next; hire")
   expect session.pence_and_hours() == (pence - 105_000, 120)
   expect session.say("book 10").contains("£1,050.00 on hands")
+}
+
+// The apples on each of a tree's limbs, bottom to top.
+fn Session.apples_on(self, tree: Str) -> List<Int> {
+  places = layout.all_places.filter(place => layout.plot_name(place.plot) == tree)
+  places.map(place => Int(@game.orchard.limb(place).tally.hanging))
+}
+
+test "candles are paid for once a tree, and shelter that tree alone, for one spring" {
+  var session = Session(0)
+  expect session.say("candles C4.1 C4.2") == """
+    Set candles under C4 for £10.00.
+    == March, year 1 of 12: £140.00, 30 hours left ==
+    """
+  expect session.say("candles C4") == "Left C4 alone: there are candles there already."
+  expect session.say("next").contains("A frost of -3°C on May 12")
+  expect session.apples_on("C4") == [360, 480, 480] and session.apples_on("D4") == [120, 240, 360]
+
+  session.idle_until(2, :march)
+  expect not session.game.orchard.trees.any(tree => tree.has_candles)
+}
+
+test "an order for candles goes as far as the cash, past any tree that has no buds" {
+  var session = Session(0)
+  expect session.say("graft B4 cox; candles 4 3") == """
+    Set candles under A4, C4, D4, E4, A3 and B3 for £60.00.
+    Left B4 alone: there are no buds there to save.
+    Left C3, D3 and E3 alone: you can't afford it.
+    == March, year 1 of 12: £0.00, 15 hours left ==
+    """
+  _ = session.say("undo; undo")
+  expect session.game == Game(0)
+}
+
+test "grafting a tree gives no refund for its candles" {
+  var session = Session(0)
+  _ = session.say("candles B4; graft B4 cox")
+  expect session.game.pence == 5000 and session.game.orchard.trees[16].has_candles
+}
+
+test "candles do nothing against the black frost" {
+  var session = Session(2)
+  for _ in 0..2 { _ = session.say("next october; pick all; next") }
+  expect session.game.pence == 39_800
+  expect session.say("candles all").ends_with("== March, year 3 of 12: £198.00, 30 hours left ==")
+  expect session.say("next").contains("BLACK FROST")
+  expect session.game.orchard.total(limb => limb.tally.blossoms - limb.tally.frosted) == 0
 }

@@ -22,7 +22,12 @@ pub fn Limb.title(self) -> Text { "{@variety.title}{@growth.suffix}" }
 pub type Strength = Int where 450 <= it <= 750
 
 // All of a tree's apples drink the same sap, so they're all the same weight.
-pub data Tree { strength: Strength, limbs: [Limb; limbs_per_tree], apple_grams: Grams = 0 }
+pub data Tree {
+  strength: Strength,
+  limbs: [Limb; limbs_per_tree],
+  apple_grams: Grams = 0,
+  has_candles: Bool = false,  // For this spring alone.
+}
 
 // The three spells in which apples swell. `sap` is in grams, for each point of a tree's strength.
 pub table Spell | sap: Int {

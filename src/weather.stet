@@ -45,13 +45,22 @@ fn common_frost(edit rng: random.Rng) -> Frost? {
   Frost { night: rng.between(1, 16), degrees: rng.between(2, 4) }
 }
 
+// How much milder candles make any frost but the black one.
+const candle_degrees = 2
+
 // The share of a limb's blossom that frost kills. Buds that haven't begun to open are safe.
-pub fn Weather.frost_loss(self, variety: Variety, height: Height) -> Percent {
+pub fn Weather.frost_loss(
+  self,
+  variety: Variety,
+  height: Height,
+  has_candles: Bool = false,
+) -> Percent {
   claim if @frost == some(black_frost) { result == 100 }
 
   frost = @frost else return 0
   if frost.night < variety.opens { return 0 }
-  ((frost.degrees - height) * 25).clamp(0, 100)
+  warmth = if has_candles and frost != black_frost { candle_degrees } else { 0 }
+  ((frost.degrees - warmth - height) * 25).clamp(0, 100)
 }
 
 // The share of a limb's apples that blow down if they're left for October.

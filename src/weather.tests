@@ -9,6 +9,11 @@ test "frost spares a variety that opens later, but not one that has finished" {
   expect chilly.frost_loss(:russet, 0) == 75
 }
 
+test "candles spare two more quarters, but not from the black frost" {
+  expect [0, 1, 5].map(height => chilly.frost_loss(:cox, height, has_candles: true)) == [25, 0, 0]
+  expect Weather { frost: black_frost }.frost_loss(:cox, each(0, 4, 5), has_candles: true) == 100
+}
+
 test "a gale takes most from the high limbs" {
   windy = Weather { has_gale: true }
   expect windy.gale_loss(0) == 20 and windy.gale_loss(5) == 70
