@@ -59,6 +59,7 @@ fn total_spent(game: Game) -> Spending {
     total.grafts += page.spent.grafts
     total.hands += page.spent.hands
     total.candles += page.spent.candles
+    total.hedges += page.spent.hedges
   }
 
   total
@@ -69,6 +70,7 @@ fn spending_words(spent: Spending) -> Text {
     "{pounds(spent.grafts)} on grafts",
     "{pounds(spent.hands)} on hands",
     "{pounds(spent.candles)} on candles",
+    "{pounds(spent.hedges)} on hedges",
   ])
 }
 

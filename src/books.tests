@@ -92,7 +92,8 @@ test "the accounts add up, even if one limb is grafted twice in a month" {
   expect summary(game)
     .replace("\n", " ")
     .ends_with(
-      "You began with £150.00, cleared £9.80 and spent £60.00 on grafts, £0.00 on hands and £0.00 on candles, which leaves £99.80."
+      "You began with £150.00, cleared £9.80 and spent £60.00 on grafts, £0.00 on hands, "
+        + "£0.00 on candles and £0.00 on hedges, which leaves £99.80."
     )
 }
 

@@ -1,7 +1,7 @@
 // Reads a line that the player typed.
 import printf
 import ./games { Month, Purchase }
-import ./layout { Place, all_places }
+import ./layout { Place, all_places, all_rows }
 import ./orchards { Orchard }
 import ./varieties { Count, Variety }
 
@@ -36,6 +36,7 @@ pub fn parse(line: Str, orchard: Orchard) -> Command {
     "pick" => :work(parse_limbs(rest, orchard), :pick)
     "hire" => :buy(parse_hands(rest))
     "candles" => :buy(parse_candles(rest, orchard))
+    "hedge" => :buy(parse_hedges(rest))
     "next" | "n" => parse_next(rest)
     "undo" => alone(words, :undo)
     "quit" | "exit" => alone(words, :quit)
@@ -89,6 +90,24 @@ fn parse_hands(words: [Str]) -> List<Purchase> {
 fn parse_candles(words: [Str], orchard: Orchard) -> List<Purchase> {
   var wanted = List<Purchase>()
   for place in parse_limbs(words, orchard) { _ = wanted.push_unique(:candles(place.plot)) }
+  wanted
+}
+
+fn parse_hedges(words: [Str]) -> List<Purchase> {
+  if words.is_empty() {
+    fail Misread { message: "Say which rows, from 1 to 4 or all, as in: hedge 1 2" }
+  }
+
+  var wanted = List<Purchase>()
+  for word in words {
+    named = all_rows.filter(row => word == "all" or word == "{row + 1}")
+    if named.is_empty() {
+      fail Misread { message: "{quoted(word)} isn't a row. A hedge runs along row 1, 2, 3 or 4." }
+    }
+
+    for row in named { _ = wanted.push_unique(:hedge(row)) }
+  }
+
   wanted
 }
 

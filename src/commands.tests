@@ -43,6 +43,11 @@ test "a line that's partly wrong is refused whole" {
     "thin b2 to 5 b3",
     "candles",
     "candles b2 f1",
+    "hedge",
+    "hedge 0",
+    "hedge 1 5",
+    "hedge 1.3",
+    "hedge b",
     "hire 0",
     "hire 4",
     "hire -1",
@@ -63,3 +68,4 @@ expect typed("book") == :book(:summary) and typed("book 3") == :book(:year(3))
 expect typed("book b2.3 3") == :book(:limbs([b2_top], 3))
 expect typed("hire") == :buy([:hand]) and typed("Hire 3") == :buy([:hand, :hand, :hand])
 expect typed("candles c4.2 b2 c4.1") == :buy([:candles(17), :candles(6)])
+expect typed("hedge 3, 3 ALL") == :buy([:hedge(2), :hedge(0), :hedge(1), :hedge(3)])

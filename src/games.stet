@@ -1,5 +1,5 @@
 // The lease: the round of the year, the work that each month allows, and the money.
-import ./layout { Level, Place, Plot, all_places }
+import ./layout { Level, Place, Plot, Row, all_places }
 import ./market { Market, Sale }
 import ./orchards { Orchard }
 import ./rules/jobs
@@ -22,6 +22,9 @@ pub const most_hands = 3
 pub const hand_pence: [Int; most_hands] = [15_000, 30_000, 45_000]  // A month's first, and so on.
 pub const hand_hours = 40
 pub const candles_pence = 1000
+pub const hedge_pence = 12_000
+pub const hedge_hours = 5
+pub const last_hedge_year = lease_years - 2  // A later one would never be grown.
 
 // The months in which the player has something to decide. Pickers are hired, so take no hours.
 pub table Month | title: Str  | hours: Size {
@@ -36,7 +39,7 @@ pub table Month | title: Str  | hours: Size {
 pub type Job = graft(Variety) | thin(keep: Count) | pick
 
 // A job that isn't on any one limb.
-pub type Purchase = hand | candles(Plot)
+pub type Purchase = hand | candles(Plot) | hedge(Row)
 
 pub table Refusal   | message: Str {
   wrong_month       | "it's the wrong month for that"
@@ -49,6 +52,8 @@ pub table Refusal   | message: Str {
   no_more_hands     | "there are only three to be had in a month"
   has_candles       | "there are candles there already"
   no_buds           | "there are no buds there to save"
+  has_hedge         | "there's a hedge there already"
+  too_late_to_grow  | "a hedge couldn't grow before the lease ends"
 }
 
 pub fn Month.allows(self, job: Job) -> Bool {
@@ -62,7 +67,7 @@ pub fn Month.allows(self, job: Job) -> Bool {
 pub type Pence = Int where it >= 0
 
 // What was paid for each kind of thing.
-pub data Spending { grafts: Pence = 0, hands: Pence = 0, candles: Pence = 0 }
+pub data Spending { grafts: Pence = 0, hands: Pence = 0, candles: Pence = 0, hedges: Pence = 0 }
 
 // One year in the harvest books: the orchard as it stood when picking ended, and what it met.
 pub data Page { year: Int, sky: Weather, market: Market, orchard: Orchard, spent: Spending }
@@ -273,6 +278,7 @@ pub fn Game.buy(edit self, purchase: Purchase) {
   match purchase {
     :hand => @hire()
     :candles(plot) => @set_candles(plot)
+    :hedge(row) => @plant_hedge(row)
   }
 }
 
@@ -296,6 +302,19 @@ fn Game.set_candles(edit self, plot: Plot) {
   @pence -= candles_pence
   @spent.candles += candles_pence
   @orchard.trees[plot].has_candles = true
+}
+
+fn Game.plant_hedge(edit self, row: Row) {
+  if @month is not :march { fail Refusal.wrong_month }
+  if @orchard.hedges[row] is not :unplanted { fail Refusal.has_hedge }
+  if @year() > last_hedge_year { fail Refusal.too_late_to_grow }
+  if @hours < hedge_hours { fail Refusal.no_hours }
+  if @pence < hedge_pence { fail Refusal.no_money }
+
+  @hours -= hedge_hours
+  @pence -= hedge_pence
+  @spent.hedges += hedge_pence
+  @orchard.hedges[row] = :first_year
 }
 
 // Lets time pass until the next month in which there's something to decide.

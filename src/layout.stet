@@ -8,6 +8,7 @@ pub const limbs_per_tree = 3
 
 // A tree's position, counted along each row in turn.
 pub type Plot = Int where 0 <= it < tree_count
+pub type Row = Int where 0 <= it < rows
 pub type Level = Int where 0 <= it < limbs_per_tree
 
 // How far a limb is above the lowest one in the orchard. Frost settles low, and gales blow high.
@@ -20,12 +21,14 @@ pub const all_places: List<Place> = List.filled_by(tree_count * limbs_per_tree, 
   Place { plot: index / limbs_per_tree, level: index % limbs_per_tree }
 })
 
+pub const all_rows: [Row; rows] = [0, 1, 2, 3]
+
 pub proof fn every_limb_is_listed() {
   claim all_places.size == 60
   claim every plot: Plot, level: Level { all_places[3 * plot + level] == Place { plot, level } }
 }
 
-pub fn row_of(plot: Plot) -> Int { plot / columns }
+pub fn row_of(plot: Plot) -> Row { plot / columns }
 
 pub fn column_of(plot: Plot) -> Int { plot % columns }
 

@@ -17,7 +17,16 @@ pub const blossoms_for_bees = 10
 // This is a List because an array this large takes the optimizer many minutes to compile.
 pub type Trees = List<Tree> where it.size == tree_count
 
-pub data Orchard { trees: Trees }
+// A row's windbreak, which gives no shelter until it has stood for two winters.
+pub type Hedge = unplanted | first_year | second_year | grown
+
+table after_winter(hedge: Hedge) -> Hedge {
+  :unplanted             => :unplanted
+  :first_year            => :second_year
+  :second_year or :grown => :grown
+}
+
+pub data Orchard { trees: Trees, hedges: [Hedge; layout.rows] = [Hedge.unplanted; layout.rows] }
 
 // Whoever planted it left the Bramleys in the top right corner with no pollen in reach.
 const planting: [[Variety; layout.columns]; layout.rows] = [
@@ -39,6 +48,8 @@ pub fn Orchard.new(seed: Int) -> Orchard {
 }
 
 pub fn Orchard.limb(self, place: Place) -> Limb { @trees[place.plot].limbs[place.level] }
+
+pub fn Orchard.hedge_by(self, plot: Plot) -> Hedge { @hedges[layout.row_of(plot)] }
 
 pub fn Orchard.total(self, measure: fn(Limb) -> Int) -> Int {
   @trees.sum(tree => tree.limbs.sum(measure))
@@ -161,7 +172,10 @@ pub fn Orchard.after_bloom(self, sky: Weather) -> Orchard {
     result.trees[plot] == Tree { ..@trees[plot], limbs: result.trees[plot].limbs }
   }
 
-  Orchard { trees: List.filled_by(tree_count, plot => @tree_after_bloom(plot, sky)) }
+  Orchard {
+    trees: List.filled_by(tree_count, plot => @tree_after_bloom(plot, sky)),
+    hedges: @hedges,
+  }
 }
 
 pub fn Orchard.swell(edit self, spell: trees.Spell) {
@@ -195,8 +209,9 @@ pub fn Orchard.drop_windfalls(edit self, sky: Weather) {
       )
     }
 
+    loss = sky.gale_loss(place.height(), @hedge_by(place.plot) is :grown)
     edit tally = @trees[place.plot].limbs[place.level].tally
-    tally.remove(tally.hanging * sky.gale_loss(place.height()) / 100, :windfall)
+    tally.remove(tally.hanging * loss / 100, :windfall)
   }
 }
 
@@ -204,6 +219,7 @@ pub fn Orchard.pass_winter(edit self) {
   claim every plot: Plot { @trees[plot] == (old @trees)[plot].next_spring() }
 
   for edit tree in @trees { tree = tree.next_spring() }
+  for edit hedge in @hedges { hedge = after_winter(hedge) }
 }
 
 // Whatever state the trees were in, they're all set for a full bloom the next spring.

@@ -1,4 +1,4 @@
-// Carries out an order for hands or candles, and reports what came of it.
+// Carries out an order for hands, candles or hedges, and reports what came of it.
 import ./games { Game, Purchase, Refusal }
 import ./layout
 import ./rules/ledger
@@ -34,13 +34,15 @@ fn receipt(bought: [Purchase], pence: Int) -> Text {
     :hand => "Hired {counted(bought.size, "hand")} for {pounds(pence)}, which adds "
       + "{bought.size * games.hand_hours} hours to this month."
     :candles(_) => "Set candles under {sites(bought)} for {pounds(pence)}."
+    :hedge(_) =>
+      "Hedged {sites(bought)} for {pounds(pence)}, to give shelter from the year after next."
   }
 }
 
 fn left_undone(refused: [Purchase]) -> Text {
   match refused[0] {
     :hand => "{counted(refused.size, "hand")} unhired"
-    :candles(_) => "{sites(refused)} alone"
+    :candles(_) | :hedge(_) => "{sites(refused)} alone"
   }
 }
 
@@ -50,5 +52,6 @@ fn site(purchase: Purchase) -> Text? {
   match purchase {
     :hand => none
     :candles(plot) => layout.plot_name(plot)
+    :hedge(row) => "row {row + 1}"
   }
 }

@@ -74,7 +74,8 @@ test "undo takes back a sale with its money, but not once the month is over" {
   unsold = session.say("next; thin b2; next september; book")
   sold = session.say("pick b2.3; book")
   expect sold.replace("\n", " ").ends_with(
-    "cleared £9.80 and spent £0.00 on grafts, £0.00 on hands and £0.00 on candles, which leaves £159.80."
+    "cleared £9.80 and spent £0.00 on grafts, £0.00 on hands, "
+      + "£0.00 on candles and £0.00 on hedges, which leaves £159.80."
   )
   expect session.say("undo; book") == unsold
   expect session.say("pick b2.3; next; undo; book b2.3").contains("You picked 210 apples of 135 g")
@@ -252,4 +253,73 @@ test "candles do nothing against the black frost" {
   expect session.say("candles all").ends_with("== March, year 3 of 12: £198.00, 30 hours left ==")
   expect session.say("next").contains("BLACK FROST")
   expect session.game.orchard.total(limb => limb.tally.blossoms - limb.tally.frosted) == 0
+}
+
+test "a hedge shelters its own row, from the year after next" {
+  var session = Session(8)
+  expect session.say("hedge 1 2") == """
+    Hedged row 1 for £120.00, to give shelter from the year after next.
+    Left row 2 alone: you can't afford it.
+    == March, year 1 of 12: £30.00, 25 hours left ==
+    """
+  _ = session.say("next october")
+  expect session.apples_on("C1") == [240, 192, 144]
+
+  _ = session.say("pick all; next october; pick all; next september")
+  expect session.game.year() == 3 and session.apples_on("C1") == [342, 456, 456]
+  _ = session.say("next")
+  expect session.apples_on("C1") == [257, 320, 297] and session.apples_on("C2") == [137, 171, 183]
+}
+
+test "a row is hedged once, and no later than year 10" {
+  var session = Session(each(0, 2, 8))
+  session.earn_until(10)
+  expect session.say("hedge 1").starts_with("Hedged row 1")
+  expect session.say("hedge 1") == "Left row 1 alone: there's a hedge there already."
+
+  session.earn_until(each(11, 12))
+  expect session.say("hedge 2 1") == """
+    Left row 2 alone: a hedge couldn't grow before the lease ends.
+    Left row 1 alone: there's a hedge there already.
+    """
+}
+
+test "hedges and grafts share March's hours, and undo gives back a whole order's" {
+  var session = Session(2)
+  session.earn_until(10)
+  _ = session.say("graft A1 B1.1 cox")
+  unhedged = session.game
+  expect session.say("hedge 4 all").lines()[..2] == [
+    "Hedged row 4 and row 1 for £240.00, to give shelter from the year after next.",
+    "Left row 2 and row 3 alone: you don't have the hours left this month.",
+  ]
+  _ = session.say("undo")
+  expect session.game == unhedged
+}
+
+test "a purchase that makes no sense says why, and changes nothing" {
+  (month, line, reason) = each(
+    (Month.march, "hire", "wrong month"),
+    (Month.june, "hire 0", "from 1 to 3"),
+    (Month.june, "hire 4", "from 1 to 3"),
+    (Month.june, "candles A1", "wrong month"),
+    (Month.june, "hedge 1", "wrong month"),
+    (Month.march, "candles", "Say which limbs"),
+    (Month.march, "hedge", "Say which rows"),
+    (Month.march, "hedge 5", "isn't a row"),
+    (Month.march, "hedge B2", "isn't a row"),
+  )
+  var session = Session(2)
+  session.idle_until(1, month)
+  before = session
+  expect session.say(line).contains(reason)
+  expect session == before
+}
+
+test "nothing can be bought once the lease is over" {
+  var session = Session(2)
+  session.idle_until(13, :march)
+  before = session
+  expect session.say(each("hire", "candles A1", "hedge 1")).starts_with("The lease is over.")
+  expect session == before
 }

@@ -64,6 +64,7 @@ pub fn Weather.frost_loss(
 }
 
 // The share of a limb's apples that blow down if they're left for October.
-pub fn Weather.gale_loss(self, height: Height) -> Percent {
-  if @has_gale { 20 + 10 * height } else { 0 }
+pub fn Weather.gale_loss(self, height: Height, has_hedge: Bool = false) -> Percent {
+  usual = if @has_gale { 20 + 10 * height } else { 0 }
+  if has_hedge { usual / 2 } else { usual }
 }
