@@ -5,7 +5,7 @@ import ./market { Sale }
 import ./orchards { Orchard }
 import ./trees { Limb, Tree }
 import ./weather
-import ./wording { columns, counted, kilos, listed, paragraph, pounds }
+import ./wording { columns, counted, kilos, listed, paragraph, pounds, saved }
 
 const kilos_per_mark = 100
 const nothing_written = "The books are empty until the first blossom is over."
@@ -183,6 +183,10 @@ fn flowering(page: Page, place: Place) -> List<Text> {
     lines.push("The frost of May {frost.night} killed {limb.tally.frosted}.")
   }
 
+  if page.orchard.trees[place.plot].has_candles {
+    lines.push(saved("candles", limb.saved_by_candles, "blossom"))
+  }
+
   if limb.tally.frosted == limb.tally.blossoms { return lines }
 
   variety = limb.variety
@@ -228,6 +232,12 @@ fn growing(page: Page, place: Place) -> List<Text> {
   }
 
   if tally.windfalls > 0 { lines.push("The gale brought down {tally.windfalls}.") }
+  hedge = page.orchard.hedge_by(place.plot)
+  if page.sky.has_gale and hedge is not :unplanted {
+    shelter = if hedge is :grown { "hedge" } else { "young hedge" }
+    lines.push(saved(shelter, tree.limbs[place.level].saved_by_hedge, "apple"))
+  }
+
   lines
 }
 

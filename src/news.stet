@@ -3,7 +3,7 @@ import ./books
 import ./games { Game, good_year_kilos, good_years_to_restore }
 import ./screens
 import ./weather
-import ./wording { counted, paragraph, pounds }
+import ./wording { counted, paragraph, pounds, saved }
 
 pub fn welcome(seed: Int) -> Text {
   story = "You have leased twenty old apple trees, on a slope from a windy ridge (row 1) down to a "
@@ -22,13 +22,18 @@ pub fn of_month(game: Game) -> Text {
 
 // What mustn't be missed in a month that the player skips.
 pub fn in_passing(game: Game) -> Text {
-  if game.month is :march | :june { "{paragraph(events(game))}\n\n" } else { "" }
+  match game.month {
+    :march | :june => "{paragraph(events(game))}\n\n"
+    :october if game.sky_so_far().has_gale and game.orchard.has_hedges() =>
+      "{paragraph(gale(game))}\n\n"
+    else => ""
+  }
 }
 
 fn events(game: Game) -> Text {
   match game.month {
     :march => last_harvest(game)
-    :june => "{frost(game)} {pollination(game)} {screens.valley(game.market)}"
+    :june => "{frost(game)}{candles(game)} {pollination(game)} {screens.valley(game.market)}"
     :august => "The trees have formed next year's buds, and nothing will add to them now."
     :september => "The pickers are here. {worth(game)}"
     :october => "{gale(game)} {worth(game)}"
@@ -78,6 +83,11 @@ fn frost(game: Game) -> Text {
   "A frost of -{cold.degrees}°C on May {cold.night} {harm}."
 }
 
+fn candles(game: Game) -> Text {
+  if not game.orchard.has_candles() { return "" }
+  " {saved("candles", game.orchard.total(limb => limb.saved_by_candles), "blossom")}"
+}
+
 fn pollination(game: Game) -> Text {
   missed = game.orchard.total(limb => limb.tally.unpollinated)
   set = counted(game.orchard.total(limb => limb.tally.fruit_set()), "apple")
@@ -87,7 +97,14 @@ fn pollination(game: Game) -> Text {
 
 fn gale(game: Game) -> Text {
   if not game.sky_so_far().has_gale { return "The autumn has been still and golden." }
-  "A gale brought down {counted(game.orchard.total(limb => limb.tally.windfalls), "apple")}."
+  fallen = game.orchard.total(limb => limb.tally.windfalls)
+  "A gale brought down {counted(fallen, "apple")}.{hedges(game)}"
+}
+
+fn hedges(game: Game) -> Text {
+  if not game.orchard.has_hedges() { return "" }
+  shelter = if game.orchard.hedges.has(:grown) { "hedges" } else { "young hedges" }
+  " {saved(shelter, game.orchard.total(limb => limb.saved_by_hedge), "apple")}"
 }
 
 fn worth(game: Game) -> Text {

@@ -51,6 +51,10 @@ pub fn Orchard.limb(self, place: Place) -> Limb { @trees[place.plot].limbs[place
 
 pub fn Orchard.hedge_by(self, plot: Plot) -> Hedge { @hedges[layout.row_of(plot)] }
 
+pub fn Orchard.has_hedges(self) -> Bool { @hedges.any(hedge => hedge is not :unplanted) }
+
+pub fn Orchard.has_candles(self) -> Bool { @trees.any(tree => tree.has_candles) }
+
 pub fn Orchard.total(self, measure: fn(Limb) -> Int) -> Int {
   @trees.sum(tree => tree.limbs.sum(measure))
 }
@@ -146,9 +150,11 @@ fn Orchard.limb_after_bloom(self, plot: Plot, level: Level, sky: Weather) -> Lim
   claim @may_bloom_into(plot, level, sky, result)
 
   limb = @trees[plot].limbs[level]
-  frost_loss = @frost_loss(Place { plot, level }, sky)
+  place = Place { plot, level }
   cover = @pollen_cover(plot, limb.variety, sky)
-  Limb { ..limb, tally: Tally.after_bloom(limb.tally.blossoms, frost_loss, cover) }
+  tally = Tally.after_bloom(limb.tally.blossoms, @frost_loss(place, sky), cover)
+  unsheltered = limb.tally.blossoms * sky.frost_loss(limb.variety, place.height()) / 100
+  Limb { ..limb, tally, saved_by_candles: unsheltered - tally.frosted }
 }
 
 fn Orchard.tree_after_bloom(self, plot: Plot, sky: Weather) -> Tree {
@@ -210,8 +216,11 @@ pub fn Orchard.drop_windfalls(edit self, sky: Weather) {
     }
 
     loss = sky.gale_loss(place.height(), @hedge_by(place.plot) is :grown)
-    edit tally = @trees[place.plot].limbs[place.level].tally
-    tally.remove(tally.hanging * loss / 100, :windfall)
+    edit limb = @trees[place.plot].limbs[place.level]
+    fallen = limb.tally.hanging * loss / 100
+    unsheltered = limb.tally.hanging * sky.gale_loss(place.height()) / 100
+    limb.tally.remove(fallen, :windfall)
+    limb.saved_by_hedge = unsheltered - fallen
   }
 }
 

@@ -323,3 +323,45 @@ test "nothing can be bought once the lease is over" {
   expect session.say(each("hire", "candles A1", "hedge 1")).starts_with("The lease is over.")
   expect session == before
 }
+
+// The last reply, with its lines run together.
+fn Session.hear(edit self, lines: Str) -> Text { @say(lines).words().list().join(" ") }
+
+test "the news and a limb's story say what the candles saved" {
+  var session = Session(0)
+  expect session.hear("candles C4; {each("next", "next august")}")
+    .contains("killed 6,750 blossoms. The candles saved 750 blossoms.")
+  expect session.hear("book C4.1").contains("killed 150. The candles saved 300 blossoms.")
+  expect not session.hear("book D4.1").contains("candles")
+}
+
+test "June's news says so if candles met a harmless frost, none, or the black one" {
+  (year, weather_news) = each((1, "did no harm."), (2, "without a frost."), (3, "in step."))
+  var session = Session(2)
+  session.idle_until(year, :march)
+  expect session.hear("candles A1; next").contains("{weather_news} The candles saved nothing.")
+  expect session.hear("book A1.3").contains("The candles saved nothing.")
+  expect session.game.pence == 14_000
+}
+
+test "the news and a limb's story say what a hedge saved, once the gale has come" {
+  var session = Session(8)
+  expect session.hear("hedge 1; next october").contains("The young hedges saved nothing.")
+  expect not session.hear("pick all; next october; pick all; next september; book C1.3")
+    .contains("hedge")
+
+  // With no hedge, this gale brings down 7,076.
+  expect session.hear("next").contains("down 5,832 apples. The hedges saved 1,244 apples.")
+  expect session.hear("pick all; next; book C1.3 3")
+    .contains("down 159. The hedge saved 160 apples.")
+  expect session.hear("book C1.3 1").contains("The young hedge saved nothing.")
+  expect not session.hear("book C2.3 3").contains("hedge")
+}
+
+test "a hedge saves nothing that was picked before the gale, which is told if October is skipped" {
+  var session = Session(8)
+  _ = session.say("hedge 4")
+  session.idle_until(3, :june)
+  told = session.hear("thin 4; next september; pick all; next march")
+  expect told.contains("The hedges saved nothing. == March, year 4")
+}

@@ -14,7 +14,15 @@ pub table Growth | suffix: Str {
   grown          | ""
 }
 
-pub data Limb { variety: Variety, growth: Growth = :grown, tally: Tally, sale: Sale? = none }
+// What was saved is this year's loss without the shelter, less the loss with it.
+pub data Limb {
+  variety: Variety,
+  growth: Growth = :grown,
+  tally: Tally,
+  sale: Sale? = none,
+  saved_by_candles: Count = 0,
+  saved_by_hedge: Count = 0,
+}
 
 pub fn Limb.title(self) -> Text { "{@variety.title}{@growth.suffix}" }
 

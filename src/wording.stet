@@ -15,6 +15,10 @@ pub fn counted(count: Int, noun: Str) -> Text {
   "{count.with_commas()} {noun}{if count == 1 { "" } else { "s" }}"
 }
 
+pub fn saved(shelter: Str, count: Int, noun: Str) -> Text {
+  "The {shelter} saved {if count == 0 { "nothing" } else { counted(count, noun) }}."
+}
+
 pub fn listed(items: [Text]) -> Text {
   if items.size < 2 { return items.join("") }
   "{items[..items.size - 1].join(", ")} and {items[items.size - 1]}"
