@@ -1,8 +1,8 @@
 // The screens that show the orchard as it is now.
 import ./games { Game }
-import ./layout { Place, Plot }
+import ./layout { Place, Plot, Row }
 import ./market
-import ./orchards { Orchard }
+import ./orchards { Hedge, Orchard }
 import ./trees { Tree }
 import ./varieties { Variety }
 import ./weather { Weather }
@@ -20,17 +20,29 @@ pub fn map(game: Game) -> Text {
     :september | :october => "an apple's weight. + is table fruit, and ++ is fancy"
   }
 
-  trees = grid(plot => tree_cell(game.orchard.trees[plot], game.month))
-  "{trees}\n{paragraph("Each tree shows its limbs' varieties, bottom to top, and {key}.")}"
+  trees = grid(
+    row => hedge_mark(game.orchard.hedges[row]),
+    plot => tree_cell(game.orchard.trees[plot], game.month),
+  )
+  var legend = "Each tree shows its limbs' varieties, bottom to top, and {key}."
+  if game.orchard.has_candles() { legend += " * marks this spring's candles." }
+  if game.orchard.has_hedges() { legend += " A row's h is a young hedge, and H a grown one." }
+  "{trees}\n{paragraph(legend)}"
 }
 
-fn grid(cell: fn(Plot) -> Text) -> Text {
+table hedge_mark(hedge: Hedge) -> Str {
+  :unplanted                  => ""
+  :first_year or :second_year => " h"
+  :grown                      => " H"
+}
+
+fn grid(row_mark: fn(Row) -> Text, cell: fn(Plot) -> Text) -> Text {
   var heading: List<Text> = [""]
   for column in 0..layout.columns { heading.push(layout.column_name(column)) }
 
   var rows: List<List<Text>> = [heading]
   for row in 0..layout.rows {
-    var cells: List<Text> = ["{row + 1}"]
+    var cells: List<Text> = ["{row + 1}{row_mark(row)}"]
     for column in 0..layout.columns { cells.push(cell(row * layout.columns + column).pad_end(13)) }
     rows.push(cells)
   }
@@ -50,7 +62,7 @@ fn tree_cell(tree: Tree, month: games.Month) -> Text {
     }
   }
 
-  "{initials(tree)} {detail}"
+  "{initials(tree)}{if tree.has_candles { "*" } else { " " }}{detail}"
 }
 
 fn load_gauge(load: Int) -> Text { "{load}% ".pad_start(5) + load_bar(load) }
@@ -105,15 +117,18 @@ fn limb_details(game: Game, place: Place) -> List<Text> {
 // With no variety, this shows how well the limbs that are there already are served.
 pub fn pollen(orchard: Orchard, variety: Variety?) -> Text {
   blooming = orchard.in_full_bloom()
-  covers = grid(plot => {
-    cover = if variety is some(scion) {
-      best_graft_cover(blooming, plot, scion)
-    } else {
-      worst_limb_cover(blooming, plot)
-    }
+  covers = grid(
+    _ => "",
+    plot => {
+      cover = if variety is some(scion) {
+        best_graft_cover(blooming, plot, scion)
+      } else {
+        worst_limb_cover(blooming, plot)
+      }
 
-    initials(blooming.trees[plot]) + "{cover}%".pad_start(5)
-  })
+      initials(blooming.trees[plot]) + "{cover}%".pad_start(5)
+    },
+  )
 
   subject = if variety is some(chosen) {
     "{chosen.title} on each tree's best-served limb"

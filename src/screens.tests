@@ -59,3 +59,24 @@ test "the pollen map shows what the best graft on a tree really gets" {
     expect pollen(orchard, scion).lines()[1].ends_with(" {best}%")
   }
 }
+
+test "the map marks this spring's candles, and hedges as they grow" {
+  var game = Game(0)
+  game.buy(:hedge(0))
+  game.buy(:candles(17))
+  expect map(game) == """
+         A              B              C              D              E
+    1 h  LLL 285% ==##  LLL 272% ==##  MMM 352% ==##  BBB 315% ==##  BBB 272% ==##
+    2    LLL 260% ==##  LLL 315% ==##  LLL 300% ==##  BBB 272% ==##  BBB 260% ==##
+    3    BBB 352% ==##  MMM 352% ==##  LLL 352% ==##  BBB 285% ==##  BBB 300% ==##
+    4    LLL 315% ==##  LLL 285% ==##  MMM*333% ==##  MMM 300% ==##  LLL 352% ==##
+    Each tree shows its limbs' varieties, bottom to top, and the load if every bud
+    sets. A tree is comfortable at 100%, and # is too much. * marks this spring's
+    candles. A row's h is a young hedge, and H a grown one.
+    """
+
+  while game.year() < 2 { game.advance() }
+  expect map(game).contains("\n1 h  ") and not map(game).contains("*")
+  while game.year() < 3 { game.advance() }
+  expect map(game).contains("\n1 H  ")
+}
