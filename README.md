@@ -12,10 +12,22 @@ of eating apples four years running. The cash that you leave with is your score.
 
 | Month | Your work | What to weigh |
 |-|-|-|
-| March | `graft` | New varieties are steadier and fetch more, but each needs a partner that flowers nearby on the same days. Early blossom on low limbs gets frosted. |
-| June | `thin` | What you leave now decides next year's buds. There are hours enough for only a few trees in glut, but a tamed tree is quick to keep so. |
-| August | `thin` | It still makes apples bigger, but it's too late for the buds. |
+| March | `graft`, `candles`, `hedge` | New varieties are steadier and fetch more, but each needs a partner that flowers nearby on the same days. Early blossom on low limbs gets frosted. |
+| June | `thin`, `hire` | What you leave now decides next year's buds. There are hours enough for only a few trees in glut, but a tamed tree is quick to keep so. |
+| August | `thin`, `hire` | It still makes apples bigger, but it's too late for the buds. |
 | September, October | `pick` | Waiting fattens the fruit and risks a gale. Prices are high when the valley's crop is lean. |
+
+What you spend comes off your score:
+
+| Command | Price | What you get |
+|-|-|-|
+| `graft LIMBS VARIETY` | £30 and 5 hours a limb | A new variety, which first flowers next year. |
+| `hire [N]` | £150 for a month's first hand, £300 for its second and £450 for its third | 40 more hours from each, for that month alone. |
+| `candles LIMBS` | £10 a tree | That spring's frost is 2°C milder on the whole tree. They're spent even if no frost comes, and do nothing against the black frost. |
+| `hedge ROWS` | £120 and 5 hours a row | From the year after next, a gale takes half its usual share in that row. Year 10 is the last for planting. |
+
+The map marks candles with `*`, a young hedge with `h` and a grown one with `H`. The news and each
+limb's story say what they saved, and the books say what you spent.
 
 Here is a first year to type in. `help` lists every command, and `undo` takes back this month's work.
 

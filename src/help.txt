@@ -1,6 +1,12 @@
 Work
   graft LIMBS VARIETY  March: saw off limbs, and set a new variety on them
+  candles LIMBS        March: make this spring's frost 2°C milder, at £10 a
+                       tree. They do nothing against a black frost
+  hedge ROWS           March: halve gales from the year after next, at £120 and
+                       5 hours a row. ROWS is one or more of 1 to 4, or all
   thin LIMBS [to N]    June, August: thin to a comfortable load, or to N a limb
+  hire [N]             June, August: take on 1 to 3 hands, for 40 hours each. A
+                       month's first costs £150, its second £300, its third £450
   pick LIMBS           September, October: pick and sell whatever pays
   next [MONTH]         move on (n for short)
   undo                 take back your last piece of work this month

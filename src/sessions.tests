@@ -365,3 +365,10 @@ test "a hedge saves nothing that was picked before the gale, which is told if Oc
   told = session.hear("thin 4; next september; pick all; next march")
   expect told.contains("The hedges saved nothing. == March, year 4")
 }
+
+test "help gives each purchase and its prices, within 80 columns" {
+  expect help.contains(each("hire [N]", "candles LIMBS", "hedge ROWS"))
+  for pence in games.hand_pence { expect help.contains("£{pence / 100}") }
+  expect help.contains("£{each(games.candles_pence, games.hedge_pence) / 100} ")
+  expect help.lines().all(line => line.char_count() <= 80)
+}
