@@ -1,16 +1,20 @@
 // Whole games of random work, checked against the spec's words and not against the code's helpers.
 import random
 import ./books
-import ./games { Game, Job, Page }
+import ./games { Game, Job, Page, Purchase }
 import ./layout { Place, all_places }
 import ./news
+import ./orchards { Orchard }
 import ./screens
 import ./varieties { Variety }
 
-// Plays a whole lease, and calls `inspect` at the end of each month's work.
+// Plays a whole lease, and calls `inspect` at the end of each month's work. A test that calls this
+// runs both with and without hands, candles and hedges.
 fn play_at_random(seed: Int, inspect: fn(Game)) -> Game {
+  is_buying = each(false, true)
   var game = Game(seed), rng = random.new(seed)
   while not game.is_over() {
+    if is_buying { buy_at_random(edit game, edit rng) }
     for _ in 0..rng.below(120) {
       variety = Variety.all[rng.below(Variety.all.size)]
       jobs = [Job.graft(variety), Job.thin(100 * rng.below(4)), Job.pick]
@@ -22,6 +26,18 @@ fn play_at_random(seed: Int, inspect: fn(Game)) -> Game {
   }
 
   game
+}
+
+fn buy_at_random(edit game: Game, edit rng: random.Rng) {
+  for _ in 0..rng.below(12) {
+    purchase: Purchase = match rng.below(8) {
+      0 => :hand
+      1 => :hedge(rng.below(4))
+      else => :candles(rng.below(20))
+    }
+
+    game.buy(purchase) catch _ {}
+  }
 }
 
 fn suits(donor: Variety, variety: Variety) -> Bool {
@@ -72,7 +88,9 @@ test "the books account for every penny, and every apple that was sold" {
   _ = play_at_random(each(0..20), game => {
     var pence = 15_000
     for page in game.pages + [game.open_page()] {
-      pence -= page.spent.grafts
+      pence -= page.spent.grafts + page.spent.hands + page.spent.candles + page.spent.hedges
+      expect page.spent.candles == 1000 * page.orchard.trees.count(tree => tree.has_candles)
+      expect page.spent.hedges == 12_000 * page.orchard.hedges.count(hedge => hedge is :first_year)
       for place in all_places {
         limb = page.orchard.limb(place)
         expect limb.tally.picked == (limb.sale?.apples else 0)
@@ -242,4 +260,37 @@ test "the sharing of sap that a story tells of accounts for the weight of its ap
       expect by_september <= sale.grams_each < by_september + 30  // Autumn adds less than 30 g.
     }
   }
+}
+
+// The next month, and what the orchard would have been by then with no candles or hedges.
+fn with_and_without_shelter(game: Game) -> (Game, Orchard) {
+  var later = game, bare = Orchard { trees: game.orchard.trees }
+  later.advance()
+  for edit tree in bare.trees { tree.has_candles = false }
+  if game.month is :march { return (later, bare.after_bloom(later.sky_so_far())) }
+
+  bare.drop_windfalls(later.sky_so_far())
+  (later, bare)
+}
+
+fn lost_to_weather(orchard: Orchard, place: Place) -> Int {
+  orchard.limb(place).tally.frosted + orchard.limb(place).tally.windfalls
+}
+
+test "what the news and stories say was saved is the loss without shelter, less the loss with it" {
+  _ = play_at_random(each(0..4), game => {
+    if game.month is not :march | :september { return }
+
+    (later, bare) = with_and_without_shelter(game)
+    words = if game.month is :march { "candles saved " } else { "hedge saved " }
+    var total = 0
+    for place in all_places {
+      saved = lost_to_weather(bare, place) - lost_to_weather(later.orchard, place)
+      expect saved >= 0
+      expect (number_after(words, story_of(later, place, game.year())) else 0) == saved
+      total += saved
+    }
+
+    expect (number_after(" saved ", news.of_month(later).replace("\n", " ")) else 0) == total
+  })
 }

@@ -372,3 +372,47 @@ test "help gives each purchase and its prices, within 80 columns" {
   expect help.contains("£{each(games.candles_pence, games.hedge_pence) / 100} ")
   expect help.lines().all(line => line.char_count() <= 80)
 }
+
+// The sums of money in a text, in pence.
+fn sums_in(text: Str) -> List<Int> {
+  text.split_text("£").list()[1..].map(rest => {
+    digits = rest.cut(' ').0.replace(",", "").replace(".", "")
+    digits.to_int() else panic("a number follows each pound sign")
+  })
+}
+
+test "the printed books give just what each kind of order took from the cash" {
+  seed = each(0..4)
+  var session = Session(seed), rng = random.new(seed), paid = List.filled(12, [0; 4])
+  while not session.game.is_over() {
+    for _ in 0..rng.below(5) {
+      kind = rng.below(4)
+      row = rng.between(1, 4)
+      lines = ["graft {row}.3 grieve", "hire {row}", "candles {row} B", "hedge {row} 1"]
+      before = session.game
+      _ = session.respond(lines[kind])
+      if session.game != before and rng.below(3) == 0 {
+        _ = session.respond("undo")
+        expect session.game == before
+      }
+
+      paid[before.year() - 1][kind] += before.pence - session.game.pence
+    }
+
+    if session.hear("book").cut_text("You began").1 is some(accounts) {
+      [start, cleared, grafts, hands, candles, hedges, left] =
+        sums_in(accounts) else panic("the accounts have seven sums")
+      for kind, pence in [grafts, hands, candles, hedges] {
+        expect pence == paid.sum(year => year[kind])
+      }
+
+      expect start + cleared - grafts - hands - candles - hedges == left == session.game.pence
+    } else {
+      expect session.game == Game(seed)
+    }
+
+    _ = session.say("thin all; pick all; next")
+  }
+
+  for at, year in paid { expect sums_in(session.hear("book {at + 1}")) == year[..] }
+}
