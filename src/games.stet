@@ -2,6 +2,7 @@
 import ./layout { Level, Place, Plot, Row, all_places }
 import ./market { Market, Sale }
 import ./orchards { Orchard }
+import ./rules/buying
 import ./rules/jobs
 import ./rules/ledger
 import ./rules/prices
@@ -95,6 +96,9 @@ pub type Game {
 }
   claim @pence >= 0
   claim @pages.size <= lease_years
+
+  // A month has only its own hours, and those of the hands hired in it.
+  claim @hands <= 3, @hours <= seasons.hours_in(@month) + 40 * @hands
 
   // The books account for every penny.
   claim @pence
@@ -218,6 +222,9 @@ pub fn Game.work(edit self, place: Place, job: Job) {
     }
   }
 
+  // Work neither brings nor loses a hand, a candle or a hedge.
+  claim @hands == old @hands, buying.has_same_shelter(old @orchard, @orchard)
+
   // A graft is written down as a graft.
   claim @spent == Spending { ..old @spent, grafts: @spent.grafts }
   claim @spent.grafts == old @spent.grafts + if succeeds and job is :graft(_) { 3000 } else { 0 }
@@ -275,6 +282,17 @@ fn Game.pick(edit self, place: Place) {
 }
 
 pub fn Game.buy(edit self, purchase: Purchase) {
+  // It's either refused for a true reason, and costs nothing, or paid for once and delivered.
+  claim if buying.refusal(old self, purchase) is some(reason) { fails reason } else { succeeds }
+  claim if fails { identical(self, old self) }
+  claim if succeeds { buying.is_paid_for(old self, self, purchase) }
+  claim if succeeds { buying.is_delivered(old self, self, purchase) }
+  claim never panics
+
+  // It can't move the weather, the prices or the finished pages.
+  claim @seed == old @seed, @month == old @month, @market == old @market, @pages == old @pages
+
+  proof ledger.no_sum_can_overflow(self)
   match purchase {
     :hand => @hire()
     :candles(plot) => @set_candles(plot)
@@ -302,6 +320,7 @@ fn Game.set_candles(edit self, plot: Plot) {
   @pence -= candles_pence
   @spent.candles += candles_pence
   @orchard.trees[plot].has_candles = true
+  proof ledger.earnings_follow_sales(old @orchard, @orchard)
 }
 
 fn Game.plant_hedge(edit self, row: Row) {
@@ -315,6 +334,7 @@ fn Game.plant_hedge(edit self, row: Row) {
   @pence -= hedge_pence
   @spent.hedges += hedge_pence
   @orchard.hedges[row] = :first_year
+  proof ledger.earnings_follow_sales(old @orchard, @orchard)
 }
 
 // Lets time pass until the next month in which there's something to decide.
@@ -326,6 +346,14 @@ pub fn Game.advance(edit self) {
   claim @spent == if old @month is :october { Spending {} } else { old @spent }
   claim @month == seasons.month_after(old @month), @hours == seasons.hours_in(@month)
   claim seasons.has_passed(old @month, (old self).sky(), old @orchard, @orchard)
+
+  // Hands leave when the month ends, and only winter changes candles and hedges.
+  claim @hands == 0
+  claim if old @month is :october {
+    buying.has_wintered_shelter(old @orchard, @orchard)
+  } else {
+    buying.has_same_shelter(old @orchard, @orchard)
+  }
 
   // A page is finished only when October ends, and is the year just as it then stood.
   claim if old @month is :october {

@@ -2,6 +2,7 @@
 import random
 import ./layout { Level, Place, Plot, all_places, tree_count }
 import ./market { Sale }
+import ./rules/buying
 import ./rules/jobs
 import ./rules/ledger
 import ./rules/pollen
@@ -191,6 +192,8 @@ pub fn Orchard.swell(edit self, spell: trees.Spell) {
     seasons.has_drunk((old @trees)[plot], @trees[plot], spell.sap)
   }
 
+  claim buying.has_same_shelter(old self, self)
+
   for edit tree in @trees { tree.swell(spell) }
 }
 
@@ -198,21 +201,19 @@ pub fn Orchard.drop_windfalls(edit self, sky: Weather) {
   claim every plot: Plot { @trees[plot].has_same_spring_as((old @trees)[plot]) }
   claim every plot: Plot { @trees[plot].apple_grams == (old @trees)[plot].apple_grams }
   claim every plot: Plot, level: Level {
-    seasons.is_shaken(
-      (old @trees)[plot].limbs[level],
-      @trees[plot].limbs[level],
-      seasons.gale_percent(plot, level, sky),
-    )
+    seasons.meets_the_gale(old self, plot, level, sky, @trees[plot].limbs[level])
   }
+
+  claim buying.has_same_shelter(old self, self)
 
   proof layout.every_limb_is_listed()
   for at, place in all_places {
     invariant every plot: Plot, level: Level {
-      seasons.is_shaken(
-        (old @trees)[plot].limbs[level],
-        @trees[plot].limbs[level],
-        if 3 * plot + level < at { seasons.gale_percent(plot, level, sky) } else { 0 },
-      )
+      if 3 * plot + level < at {
+        seasons.meets_the_gale(old self, plot, level, sky, @trees[plot].limbs[level])
+      } else {
+        @trees[plot].limbs[level] == (old @trees)[plot].limbs[level]
+      }
     }
 
     loss = sky.gale_loss(place.height(), @hedge_by(place.plot) is :grown)
@@ -226,6 +227,7 @@ pub fn Orchard.drop_windfalls(edit self, sky: Weather) {
 
 pub fn Orchard.pass_winter(edit self) {
   claim every plot: Plot { @trees[plot] == (old @trees)[plot].next_spring() }
+  claim buying.has_wintered_shelter(old self, self)
 
   for edit tree in @trees { tree = tree.next_spring() }
   for edit hedge in @hedges { hedge = after_winter(hedge) }
@@ -238,4 +240,29 @@ pub proof fn a_black_frost_puts_every_tree_in_step(orchard: Orchard, sky: Weathe
   spec limb = orchard.limb(place)
   claim orchard.after_bloom(sky).trees[place.plot].next_buds(place.level)
     == if limb.growth is :scion { limb.variety.full_buds / 2 } else { limb.variety.full_buds }
+}
+
+// Whatever else differs between two orchards, a tree's candles never cost it a blossom, and another
+// tree's never save it one.
+pub proof fn candles_do_no_harm(bare: Orchard, other: Orchard, sky: Weather, place: Place) {
+  require other.limb(place) == bare.limb(place), not bare.trees[place.plot].has_candles
+
+  spec usual = bare.after_bloom(sky).limb(place).tally.frosted
+  spec lost = other.after_bloom(sky).limb(place).tally.frosted
+  claim if other.trees[place.plot].has_candles { lost <= usual } else { lost == usual }
+}
+
+// Nor does a hedge cost a limb an apple, and a young one or another row's never saves it one.
+pub proof fn hedges_do_no_harm(bare: Orchard, other: Orchard, sky: Weather, place: Place) {
+  require other.limb(place) == bare.limb(place), bare.hedges[place.plot / 5] is :unplanted
+
+  spec usual = bare.after_gale(sky).limb(place).tally.windfalls
+  spec lost = other.after_gale(sky).limb(place).tally.windfalls
+  claim if other.hedges[place.plot / 5] is :grown { lost <= usual } else { lost == usual }
+}
+
+spec fn Orchard.after_gale(self, sky: Weather) -> Orchard {
+  var shaken = self
+  shaken.drop_windfalls(sky)
+  shaken
 }

@@ -49,7 +49,9 @@ pub spec fn earnings(orchard: Orchard) -> Int {
 }
 
 // What one year's purchases add up to.
-pub spec fn outlay(spent: Spending) -> Int { spent.grafts }
+pub spec fn outlay(spent: Spending) -> Int {
+  spent.grafts + spent.hands + spent.candles + spent.hedges
+}
 
 pub proof fn earnings_follow_sales(was: Orchard, now: Orchard) {
   claim if has_no_sales(now) { earnings(now) == 0 }

@@ -18,12 +18,24 @@ spec fn are_in_reach(one: Int, other: Int) -> Bool {
 }
 
 // Each degree kills a quarter of the blossom, and each row or limb higher up spares a quarter.
-pub spec fn killed(orchard: Orchard, plot: Plot, level: Level, sky: Weather) -> Int {
+pub spec fn killed_with(
+  warmth: Int,
+  orchard: Orchard,
+  plot: Plot,
+  level: Level,
+  sky: Weather,
+) -> Int {
   limb = orchard.trees[plot].limbs[level]
   frost = sky.frost else return 0
-  quarters = frost.degrees - (3 - plot / 5) - level
+  quarters = frost.degrees - warmth - (3 - plot / 5) - level
   if frost.night < limb.variety.opens or quarters <= 0 { return 0 }
   limb.tally.blossoms * min(quarters, 4) / 4
+}
+
+// Candles warm their own tree by two degrees, except in the black frost.
+pub spec fn killed(orchard: Orchard, plot: Plot, level: Level, sky: Weather) -> Int {
+  is_warmed = orchard.trees[plot].has_candles and sky.frost != some(weather.black_frost)
+  killed_with(if is_warmed { 2 } else { 0 }, orchard, plot, level, sky)
 }
 
 // A limb's blossoms that are open on a day in May, and that no frost has killed by then.
@@ -70,10 +82,11 @@ pub spec fn blooms_into(
   variety = before.variety
   percent =
     100 * days_with_pollen(orchard, plot, variety, sky) / (variety.closes - variety.opens + 1)
-  after == Limb { ..before, tally: after.tally }
+  after == Limb { ..before, tally: after.tally, saved_by_candles: after.saved_by_candles }
     and after.tally.blossoms == before.tally.blossoms
     and after.tally.unopened == 0
     and after.tally.frosted == killed(orchard, plot, level, sky)
+    and after.saved_by_candles == killed_with(0, orchard, plot, level, sky) - after.tally.frosted
     and after.tally.hanging == (after.tally.blossoms - after.tally.frosted) * percent / 100
     and after.tally.fruit_set() == after.tally.hanging
 }

@@ -48,7 +48,7 @@ pub spec fn has_passed(month: Month, sky: Weather, was: Orchard, now: Orchard) -
     limb = now.trees[plot].limbs[level]
     has_drunk(was.trees[plot], now.trees[plot], sap) and match month {
       :march => was.may_bloom_into(plot, level, sky, limb)
-      :september => is_shaken(was.trees[plot].limbs[level], limb, gale_percent(plot, level, sky))
+      :september => meets_the_gale(was, plot, level, sky, limb)
       else => limb == was.trees[plot].limbs[level]
     }
   }
@@ -133,11 +133,22 @@ pub spec fn gale_percent(plot: Plot, level: Level, sky: Weather) -> Int {
   if sky.has_gale { 20 + 10 * (3 - plot / 5 + level) } else { 0 }
 }
 
-// That share of a limb's apples has become windfalls, and nothing else about it has changed.
-pub spec fn is_shaken(was: Limb, now: Limb, percent: Int) -> Bool {
-  now == Limb { ..was, tally: now.tally }
+// That share of a limb's apples has become windfalls, or half of it behind the row's grown hedge.
+// The difference is written down, and nothing else about the limb has changed.
+pub spec fn meets_the_gale(
+  orchard: Orchard,
+  plot: Plot,
+  level: Level,
+  sky: Weather,
+  now: Limb,
+) -> Bool {
+  was = orchard.trees[plot].limbs[level]
+  hundredths = was.tally.hanging * gale_percent(plot, level, sky)
+  fallen = if orchard.hedges[plot / 5] is :grown { hundredths / 200 } else { hundredths / 100 }
+  now == Limb { ..was, tally: now.tally, saved_by_hedge: now.saved_by_hedge }
+    and now.saved_by_hedge == hundredths / 100 - fallen
     and is_same_bloom(was.tally, now.tally)
-    and now.tally.hanging == was.tally.hanging - was.tally.hanging * percent / 100
+    and now.tally.hanging == was.tally.hanging - fallen
     and now.tally.thinned_early == was.tally.thinned_early
     and now.tally.thinned_late == was.tally.thinned_late
     and now.tally.picked == was.tally.picked
