@@ -279,6 +279,7 @@ fn Game.pick(edit self, place: Place) {
   limb.tally.remove(sale.apples, :picked)
   limb.sale = sale
   proof ledger.earnings_after_one_change(old @orchard, @orchard, place)
+  proof seasons.work_stays_within_the_sap(@month, old @orchard, @orchard)
 }
 
 pub fn Game.buy(edit self, purchase: Purchase) {

@@ -92,6 +92,19 @@ pub proof fn harvests_have_a_limit(orchard: Orchard, month: Month, plot: Plot, l
   }
 }
 
+pub proof fn work_stays_within_the_sap(month: Month, was: Orchard, now: Orchard) {
+  require is_within_the_sap(was, month)
+  require every plot: Plot { is_no_heavier(was.trees[plot], now.trees[plot]) }
+
+  claim is_within_the_sap(now, month)
+}
+
+spec fn is_no_heavier(was: Tree, now: Tree) -> Bool {
+  now.strength == was.strength and now.apple_grams == was.apple_grams and every level in 0..3 {
+    grams_of(now.limbs[level], now.apple_grams) <= grams_of(was.limbs[level], was.apple_grams)
+  }
+}
+
 pub proof fn time_stays_within_the_sap(month: Month, sky: Weather, was: Orchard, now: Orchard) {
   require has_passed(month, sky, was, now), is_within_the_sap(was, month)
   require month is not :march or ledger.has_no_sales(was)
