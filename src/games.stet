@@ -139,7 +139,14 @@ pub type Game {
   // A sale stays in the books, and a finished page never changes.
   claim every method { ledger.keeps_the_books(old self, self) }
 
-pub fn Game.new(seed: Int) -> Game { Game { seed, orchard: Orchard(seed) } }
+pub fn Game.new(seed: Int) -> Game {
+  // No hand, candle or hedge comes with the lease.
+  claim result.hands == 0, result.spent == Spending {}
+  claim every plot: Plot { not result.orchard.trees[plot].has_candles }
+  claim every row: Row { result.orchard.hedges[row] is :unplanted }
+
+  Game { seed, orchard: Orchard(seed) }
+}
 
 pub fn Game.year(self) -> Int { @pages.size + 1 }
 
