@@ -20,7 +20,8 @@ None.
 12. I pay once for just what I get, and I'm never in debt. What's refused costs nothing, and only
     `undo` gives a refund.
 13. Candles and hedges never make a limb's loss to frost or gale greater. They shelter only their own
-    tree or row, in their own years.
+    tree or row, in their own years. Apples that candles saved meet a gale like any others, so it can
+    take more apples from such a limb, though never a greater share.
 14. Nothing that I buy changes the weather, the valley's crop or prices.
 15. A game in which I buy no hands, candles or hedges has the crops and cash that it had before they
     were for sale.

@@ -67,7 +67,19 @@ in src/rules/, with their own numbers, and the game is proved to follow them.
 - Thinning takes off the number asked for, or as many as the hours left allow. It counts as early in
   June, and as late in August.
 - A limb keeps its variety until that same limb is grafted.
-- No job and no passing month can crash.
+- No job, no purchase and no passing month can crash.
+
+**Hands, candles and hedges**
+- Each is refused only for the reason that's given, and then changes nothing. Otherwise you pay its
+  price and hours once, the books put it under its own heading, and you get just that one thing.
+  There's no other way to get one.
+- Each month begins with its usual hours and no hands, and can have at most three.
+- Candles take 2°C off any frost but the black one, on their own tree alone, and are gone by the next
+  March. A hedge halves a gale's share, in its own row alone, once it has stood for two winters.
+- Given the same buds, candles never make a limb lose more to frost. Given the same apples, a hedge
+  never makes it lose more to a gale.
+- When a frost or a gale comes, what's written down as saved on each limb is its loss without the
+  shelter, less its loss with it.
 
 **Pollen**
 - A limb sets fruit only if, on a day that it's in flower, a compatible variety has at least 10 open
@@ -99,11 +111,11 @@ in src/rules/, with their own numbers, and the game is proved to follow them.
 
 **Books**
 - Every blossom on a limb is accounted for, and every apple that's picked is in a sale.
-- Your cash is always what you began with, less your grafts, plus the sales in the books. It's never
-  negative.
+- Your cash is always what you began with, less the spending in the books, plus the sales there. It's
+  never negative.
 - A sale stays in the books, unless you `undo` it in the same month.
-- A year's page is that year as it stood at the end of October, with its own weather and prices.
-  Nothing that you type changes it afterward.
+- A year's page is that year as it stood at the end of October, with its own weather, prices and
+  spending. Nothing that you type changes it afterward.
 - Once the lease is over, nothing that you type changes the orchard or your cash.
 
 The proofs are about the numbers that the game keeps, and not the words that it prints. They take
@@ -112,9 +124,12 @@ game's own dice.
 
 ## What's only tested
 
-- That a typed line becomes the right jobs on the right limbs, how far `thin` goes without a number,
-  how far `next` skips, and that `undo` restores the game exactly.
-- All that the screens and books print, including which trees they name as a limb's pollinators.
+- That a typed line becomes the right jobs on the right limbs, trees or rows, how far `thin` goes
+  without a number, how far `next` skips, and that `undo` restores the game exactly.
+- All that the screens and books print, including which trees they name as a limb's pollinators, and
+  the totals that were spent and saved.
+- That a game with no hands, candles or hedges has the crops and cash that it had before they were
+  for sale.
 - A year's weight of eating apples, and when the orchard counts as restored.
 - How often frosts and gales come, that the weather stays hidden until it has happened, and that the
   trees don't foretell it.
