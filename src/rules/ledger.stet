@@ -107,6 +107,7 @@ pub proof fn no_sum_can_overflow(game: Game) {
 
   // The lease has twelve years, and the sap and the prices limit what each can earn.
   prove every page in game.pages { earnings(page.orchard) <= 7_000_000 } by {
+    // A page is its year as it stood in October.
     earnings_have_a_limit(page.orchard, :october, page.market.valley_crop)
   }
 }

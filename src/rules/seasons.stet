@@ -132,6 +132,8 @@ proof fn drinking_stays_within_the_sap(was: Tree, now: Tree, month: Month) {
   claim is_within_its_sap(now, month_after(month))
 
   gain = now.apple_grams - was.apple_grams
+
+  // The apples together gain no more than the spell's sap.
   prove 0 <= gain <= sap and gain * apples_on(was) <= sap * was.strength
 
   // Apples that are sold stop growing, so a limb gains only on those that still hang.
