@@ -1,7 +1,10 @@
 # Notes
 
 ## Open questions
-None.
+- Should `undo` take back a `next` that leaves or skips March, September or October? The ticket makes
+  no exception, but here it doesn't, since rules 8 and 11 outrank it. Leaving March shows the frost,
+  and leaving September the gale, so I could go back and set candles or pick with the weather known.
+  Leaving October finishes the year's page. To allow any of them, those rules would have to give way.
 
 ## Rules that must always hold
 1. A limb sets fruit only if a compatible variety blooms within reach at the same time.
@@ -25,6 +28,8 @@ None.
 14. Nothing that I buy changes the weather, the valley's crop or prices.
 15. A game in which I buy no hands, candles or hedges has the crops and cash that it had before they
     were for sale.
+16. After an `undo`, the orchard, my cash and the books go on exactly as if I had never typed what it
+    took back.
 
 ## Other rules that a player would notice
 - A limb sets the share of its live blossom that matches the share of its days with pollen. A limb
@@ -54,6 +59,11 @@ None.
 - A limb is picked whole, and only if its apples pay the pickers. Apples under 105 g go for cider,
   and don't count toward a good year.
 - Skipping ahead stops in October if paying fruit still hangs, and leaving it takes a second `next`.
+- `undo` takes back this month's orders, one at a time, then the `next` that brought me here, and so
+  on. It's free. One `next` is one step, and a screen or a line that changed nothing is none.
+- Only a `next` from June or August to that year's August or September can be undone. Any other is
+  final, with all that came before it, even if no frost or gale came. `undo` then says why.
+- October's warning about hanging fruit isn't a step, and is given afresh after an order is undone.
 - A gale in a skipped October is reported only if there's a hedge.
 - March's spending is in `book`'s totals at once, though that year's page doesn't open until June.
 - Play goes on after the orchard is restored, and a poor year afterward doesn't undo it.
