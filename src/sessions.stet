@@ -14,7 +14,7 @@ const help: Str = embed "help.txt"
 
 pub type Session {
   game: Game,
-  earlier: List<Game> = [],  // Only this month's, so that undo can't be used to dodge the weather.
+  earlier: List<Game> = [],  // The game before each step that undo can take back, oldest first.
   is_warned: Bool = false,   // Whether the player has been told of fruit left on the trees.
   pub readonly has_quit: Bool = false,
 }
@@ -116,11 +116,26 @@ fn Session.move_to(edit self, take game: Game, report: Str) -> Text {
 }
 
 fn Session.undo(edit self) -> Text {
-  claim ledger.is_same_month(old @game, @game)
+  @game = @earlier.pop() else return wording.paragraph(
+    "There's nothing to undo this month, and {why_no_way_back(@game)}."
+  )
 
-  @game = @earlier.pop() else return "There's nothing to undo this month."
   @is_warned = false
   "Undone.\n{screens.status(@game)}"
+}
+
+// Leaving March shows the frost, and leaving September the gale. Undo mustn't turn either into a
+// forecast, even of fair weather. Leaving October finishes the year's page.
+fn is_left_for_good(month: Month) -> Bool { month is :march | :september | :october }
+
+// With no step left to undo, the month tells which of those was left last.
+fn why_no_way_back(game: Game) -> Text {
+  match game.month {
+    :march if game.year() == 1 => "it's the first of the lease"
+    :march => "you can't go back now that last year's page in the books is finished"
+    :june | :august | :september => "you can't go back now that you've seen May's weather"
+    :october => "you can't go back now that you've seen the autumn's weather"
+  }
 }
 
 fn is_last_chance_to_pick(game: Game) -> Bool {
@@ -134,9 +149,10 @@ fn Session.wait(edit self, until: Month?) -> Text {
   }
 
   @is_warned = false
-  @earlier.clear()
+  @earlier.push(@game)
   var passed = ""
   loop {
+    if is_left_for_good(@game.month) { @earlier.clear() }
     @game.advance()
     has_arrived = until is none or until == @game.month
     if has_arrived or @game.is_over() or is_last_chance_to_pick(@game) {

@@ -25,11 +25,14 @@ test "thinning shows whether it came in time for the buds" {
   expect late.say("next august; thin b2").lines()[1].contains("-> 100%  still ")
 }
 
-test "undo takes back whole orders, but not time" {
+test "undo takes back whole orders, but not the spring" {
   var session = Session(1)
   _ = session.say("graft a1 cox; thin all; graft b1.1 cox; undo; undo")
   expect session.game == Game(1)
-  expect session.say("graft a1 cox; next; undo") == "There's nothing to undo this month."
+  expect session.say("graft a1 cox; next; undo") == """
+    There's nothing to undo this month, and you can't go back now that you've seen
+    May's weather.
+    """
 }
 
 test "a harvest isn't skipped by accident" {
@@ -138,8 +141,8 @@ test "typed orders and undo do just what their jobs would, for a whole lease" {
     }
 
     if session.respond("next").starts_with("Apples worth") { _ = session.respond("next") }
+    if model.month is :june | :august { past.push(model) } else { past.clear() }
     model.advance()
-    past.clear()
     expect session.game == model
   }
 
@@ -415,4 +418,127 @@ test "the printed books give just what each kind of order took from the cash" {
   }
 
   for at, year in paid { expect sums_in(session.hear("book {at + 1}")) == year[..] }
+}
+
+test "undo takes back a next that was typed too soon, in time for the buds" {
+  var session = Session(2)
+  expect session.say("next; next; undo")
+    == "Undone.\n== June, year 1 of 12: £150.00, 80 hours left =="
+  expect session.say("thin B2").contains("11% -> 120%")
+  expect session.game.hours == 62
+}
+
+fn Session.load_on_b2(self) -> Int {
+  tree = @game.orchard.trees[6]
+  tree.load_of(tree.hanging())
+}
+
+test "undo returns to a month as it was left, and goes on through its orders" {
+  var session = Session(2)
+  expect session.say("next; hire; thin B2; next; map; undo")
+    == "Undone.\n== June, year 1 of 12: £0.00, 102 hours left =="
+  expect session.load_on_b2() == 100
+  _ = session.say("undo")
+  expect session.pence_and_hours() == (0, 120) and session.load_on_b2() == 228
+  _ = session.say("undo")
+  expect session.pence_and_hours() == (15_000, 80)
+}
+
+test "one next is one step, however many months it skipped" {
+  var session = Session(2)
+  expect session.say("next; next september; undo")
+    == "Undone.\n== June, year 1 of 12: £150.00, 80 hours left =="
+}
+
+test "undo goes back from September's sale to June, a step at a time" {
+  var session = Session(2)
+  expect session.say("next; next; hire; thin B2; next; pick B2")
+    .ends_with("== September, year 1 of 12: £21.99 ==")
+  for status in [
+    "September, year 1 of 12: £0.00",
+    "August, year 1 of 12: £0.00, 102 hours left",
+    "August, year 1 of 12: £0.00, 120 hours left",
+    "August, year 1 of 12: £150.00, 80 hours left",
+    "June, year 1 of 12: £150.00, 80 hours left",
+  ] {
+    expect session.say("undo") == "Undone.\n== {status} =="
+  }
+}
+
+test "an August that was undone leaves no trace in the buds or the books" {
+  var session = Session(2)
+  expect session.say("next; next; thin B2; undo; undo; thin B2; next october; pick all; next")
+    .starts_with("== March, year 2 of 12: £203.88,")
+  expect session.game.orchard.trees[6].limbs.all(limb => limb.tally.blossoms == 252)
+
+  story = session.hear("book B2.1")
+  expect story.contains("You thinned 270 in June") and story.contains("picked 210 apples of 150 g")
+  expect not story.contains("August")
+}
+
+test "a month's hands are still hired when undo returns to it" {
+  var session = Session(each(0, 2, 8))
+  session.earn_until(10)
+  pence = session.game.pence
+  _ = session.say("next; hire; next; undo")
+  expect session.pence_and_hours() == (pence - 15_000, 120)
+  expect session.say("hire").starts_with("Hired 1 hand for £300.00")
+}
+
+test "a screen, the books and a line that changed nothing aren't steps" {
+  var session = Session(2)
+  _ = session.say("next; thin B2")
+  june = session
+  idle = each("map", "look B2", "help", "book", "book B2", "hedge 1", "thin B2", "next may", "nxt")
+  _ = session.say("{idle}; next; {idle}; undo")
+  expect session == june
+}
+
+// In its first year, seed 2 has a frost and no gale, and seed 8 a gale. Seed 2's second has no
+// frost.
+test "undo says why it can't go back, and changes nothing" {
+  (lines, reason) = each(
+    ("map", "it's the first of the lease."),
+    ("graft A1 cox; undo", "it's the first of the lease."),
+    ("candles C4; next", "you've seen May's weather."),
+    ("next august", "you've seen May's weather."),
+    ("next september", "you've seen May's weather."),
+    ("next; next; undo", "you've seen May's weather."),
+    ("next october; pick all; next; next", "you've seen May's weather."),
+    ("next; thin B2; next october", "you've seen the autumn's weather."),
+    ("next september; pick B2; next", "you've seen the autumn's weather."),
+    ("next october; next", "you've seen the autumn's weather."),
+    ("next october; next; next", "last year's page in the books is finished."),
+    ("next october; pick all; next", "last year's page in the books is finished."),
+  )
+  var session = Session(each(2, 8))
+  _ = session.say(lines)
+  before = session
+  reply = session.hear("undo")
+  expect reply.starts_with("There's nothing to undo") and reply.ends_with(reason)
+  expect session == before
+}
+
+test "undo as the game's first line has nothing to take back" {
+  var session = Session(2)
+  expect session.say("undo")
+    == "There's nothing to undo this month, and it's the first of the lease."
+  expect session == Session(2)
+}
+
+// Seed 2's black frost is in year 3, and leaves no fruit to stop for in October.
+test "a next that skips the end of the year can't be undone, wherever it arrives" {
+  var session = Session(2)
+  session.idle_until(3, each(Month.june, Month.august, Month.september))
+  arrival = each(Month.march, Month.june)
+  _ = session.say("next {arrival.name}")
+  expect session.hear("undo").contains("you can't go back")
+  expect session.game.year() == 4 and session.game.month == arrival
+}
+
+test "October's warning isn't a step, and is given afresh after an undo" {
+  var session = Session(2)
+  expect session.say("next; thin B2 C2; next october; pick B2; next").starts_with("Apples worth")
+  expect session.say("undo") == "Undone.\n== October, year 1 of 12: £150.00 =="
+  expect session.say("next").starts_with("Apples worth")
 }
