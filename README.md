@@ -29,7 +29,12 @@ What you spend comes off your score:
 The map marks candles with `*`, a young hedge with `h` and a grown one with `H`. The news and each
 limb's story say what they saved, and the books say what you spent.
 
-Here is a first year to type in. `help` lists every command, and `undo` takes back this month's work.
+`undo` is free. It takes back this month's work, an order at a time, then the `next` that brought you
+here, and so on. So from August or September you can go back to the June that you left. But a `next`
+that leaves or skips March, September or October is final, since by then you've seen whether a frost
+or a gale came, or the year's page in the books is finished.
+
+Here is a first year to type in. `help` lists every command.
 
     varieties
     pollen

@@ -9,7 +9,9 @@ Work
                        month's first costs £150, its second £300, its third £450
   pick LIMBS           September, October: pick and sell whatever pays
   next [MONTH]         move on (n for short)
-  undo                 take back your last piece of work this month
+  undo                 take back your last order or next, and again for more. A
+                       next that leaves or skips March, September or October is
+                       final
   quit
 
 Look

@@ -542,3 +542,10 @@ test "October's warning isn't a step, and is given afresh after an undo" {
   expect session.say("undo") == "Undone.\n== October, year 1 of 12: £150.00 =="
   expect session.say("next").starts_with("Apples worth")
 }
+
+test "help says which next undo takes back" {
+  var session = Session(2)
+  told = session.hear("help")
+  expect told.contains("undo take back your last order or next")
+  expect told.contains("A next that leaves or skips March, September or October is final")
+}
