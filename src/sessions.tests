@@ -549,3 +549,57 @@ test "help says which next undo takes back" {
   expect told.contains("undo take back your last order or next")
   expect told.contains("A next that leaves or skips March, September or October is final")
 }
+
+// A line for any month, whether or not it makes sense there.
+fn random_line(edit rng: random.Rng, game: Game) -> Text {
+  row = rng.between(1, 4)
+  match rng.below(8) {
+    0 => "next"
+    1 => "next {Month.all[rng.below(5)].name}"
+    2 => ["hire", "candles {row}", "hedge {row}"][rng.below(3)]
+    3 => ["map", "book", "nonsense"][rng.below(3)]
+    4 => "pick {row}"
+    else => random_order(edit rng, game, rng.below(20)).0
+  }
+}
+
+// How many springs and autumns have shown the player their weather.
+fn seasons_seen(game: Game) -> Int {
+  2 * game.pages.size + [Month.june, Month.october].count(month => Int(game.month) >= Int(month))
+}
+
+test "a lease with undos goes just as one in which the undone lines were never typed" {
+  seed = each(0..6)
+  var session = Session(seed), rng = random.new(seed), kept = List<Text>(), nexts_undone = 0
+  var past = List<Game>()
+  while not session.game.is_over() {
+    before = session.game
+    if rng.below(3) > 0 {
+      line = random_line(edit rng, before)
+      _ = session.respond(line)
+      if session.game != before {
+        kept.push(line)
+        past.push(before)
+      }
+
+      continue
+    }
+
+    // Only the weather or a finished page may stand in undo's way, and they always do.
+    can_undo = past.last() is some(last)
+      and last.pages == before.pages
+      and seasons_seen(last) == seasons_seen(before)
+    expect session.respond("undo").starts_with("Undone.") == can_undo
+    expect some(session.game) == if can_undo { past.pop() } else { some(before) }
+    if can_undo { _ = kept.pop() }
+    if session.game.month != before.month { nexts_undone += 1 }
+  }
+
+  var careful = Session(seed)
+  for line in kept {
+    if careful.respond(line).starts_with("Apples worth") { _ = careful.respond(line) }
+  }
+
+  expect careful.game == session.game
+  expect nexts_undone > 0
+}
