@@ -355,6 +355,9 @@ pub fn Game.advance(edit self) {
   claim @month == seasons.month_after(old @month), @hours == seasons.hours_in(@month)
   claim seasons.has_passed(old @month, (old self).sky(), old @orchard, @orchard)
 
+  // Waiting sells nothing.
+  claim if ledger.has_no_sales(old @orchard) { ledger.has_no_sales(@orchard) }
+
   // Hands leave when the month ends, and only winter changes candles and hedges.
   claim @hands == 0
   claim if old @month is :october {

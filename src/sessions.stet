@@ -7,6 +7,7 @@ import ./news
 import ./orders
 import ./purchases
 import ./rules/ledger
+import ./rules/undoing
 import ./screens
 import ./wording { pounds }
 
@@ -18,23 +19,32 @@ pub type Session {
   is_warned: Bool = false,   // Whether the player has been told of fruit left on the trees.
   pub readonly has_quit: Bool = false,
 }
-  claim every game in @earlier { ledger.is_same_month(game, @game) }
+  claim every game in @earlier { undoing.is_same_season(game, @game) }
+  claim every at in 1..@earlier.size { undoing.is_safe_step(@earlier[at - 1], @earlier[at]) }
+  claim if @earlier.last() is some(game) { undoing.is_safe_step(game, @game) }
+
+  // Nothing that the player types goes back to before weather that has been shown.
+  claim every method {
+    undoing.seasons_seen(old @game) <= undoing.seasons_seen(@game)
+  }
 
   // Nothing that the player types changes a finished page, and only undo takes back a sale.
   claim every method { (old @game).pages.is_prefix_of(@game.pages) }
   claim every method except [respond, undo] { ledger.keeps_the_books(old @game, @game) }
 
   // Undo can't reach a sale that was in the books when the month began.
-  claim ledger.keeps_the_books(month_start(@earlier, @game), @game)
+  claim ledger.keeps_the_books(furthest_back(@earlier, @game), @game)
   claim every game in @earlier { ledger.keeps_the_books(@earlier[0], game) }
   claim every method {
-    ledger.is_same_month(old @game, @game) or @earlier.is_empty()
+    ledger.is_same_month(old @game, @game)
+      or ledger.keeps_the_books(old @game, @game)
+        and ledger.keeps_the_books(@game, furthest_back(@earlier, @game))
   }
   claim every method {
-    ledger.keeps_the_books(month_start(old @earlier, old @game), month_start(@earlier, @game))
+    ledger.keeps_the_books(furthest_back(old @earlier, old @game), furthest_back(@earlier, @game))
   }
 
-spec fn month_start(earlier: [Game], now: Game) -> Game {
+spec fn furthest_back(earlier: [Game], now: Game) -> Game {
   if earlier.is_empty() { now } else { earlier[0] }
 }
 
@@ -45,6 +55,13 @@ pub fn Session.opening(self) -> Text { "{news.welcome(@game.seed)}\n\n{news.of_m
 pub fn Session.respond(edit self, line: Str) -> Text {
   claim ledger.keeps_the_books(old @game, @game)
     or commands.parse(line, (old @game).orchard) returns :undo
+
+  // Any other line that changes the game is one step, unless it ends the season, which is final.
+  claim commands.parse(line, (old @game).orchard) returns :undo
+    or undoing.records_the_step(old @earlier, old @game, @earlier, @game)
+  claim if commands.parse(line, (old @game).orchard) returns :undo and not (old @game).is_over() {
+    undoing.takes_back_a_step(old @earlier, old @game, @earlier, @game)
+  }
 
   // The score is final when the lease ends.
   claim if (old @game).pages.size == 12 { @game == old @game }
@@ -93,12 +110,16 @@ fn read_books(game: Game, chapter: Chapter) -> Text {
 }
 
 fn Session.work(edit self, places: [Place], order: Order) -> Text {
+  claim undoing.records_the_step(old @earlier, old @game, @earlier, @game)
+
   var game = @game
   report = orders.carry_out(edit game, places, order)
   @move_to(game, report)
 }
 
 fn Session.buy(edit self, wanted: [Purchase]) -> Text {
+  claim undoing.records_the_step(old @earlier, old @game, @earlier, @game)
+
   var game = @game
   report = purchases.carry_out(edit game, wanted)
   @move_to(game, report)
@@ -116,6 +137,8 @@ fn Session.move_to(edit self, take game: Game, report: Str) -> Text {
 }
 
 fn Session.undo(edit self) -> Text {
+  claim undoing.takes_back_a_step(old @earlier, old @game, @earlier, @game)
+
   @game = @earlier.pop() else return wording.paragraph(
     "There's nothing to undo this month, and {why_no_way_back(@game)}."
   )
@@ -143,6 +166,8 @@ fn is_last_chance_to_pick(game: Game) -> Bool {
 }
 
 fn Session.wait(edit self, until: Month?) -> Text {
+  claim undoing.records_the_step(old @earlier, old @game, @earlier, @game)
+
   if is_last_chance_to_pick(@game) and not @is_warned {
     @is_warned = true
     return "Apples worth {pounds(@game.profit_on_trees())} are still hanging. Type next again to let them rot."
@@ -152,8 +177,18 @@ fn Session.wait(edit self, until: Month?) -> Text {
   @earlier.push(@game)
   var passed = ""
   loop {
+    invariant @game.seed == (old @game).seed, (old @game).pages.is_prefix_of(@game.pages)
+    invariant undoing.seasons_seen(old @game) <= undoing.seasons_seen(@game)
+    invariant if undoing.is_same_season(old @game, @game) {
+      @earlier == old @earlier + [old @game]
+        and (@game == old @game or Int((old @game).month) < Int(@game.month))
+    } else {
+      @earlier.is_empty() and undoing.seasons_seen(old @game) < undoing.seasons_seen(@game)
+    }
+
     if is_left_for_good(@game.month) { @earlier.clear() }
     @game.advance()
+    prove @earlier.is_empty() or ledger.has_no_sales(@game.orchard)
     has_arrived = until is none or until == @game.month
     if has_arrived or @game.is_over() or is_last_chance_to_pick(@game) {
       return passed + news.of_month(@game)
