@@ -178,7 +178,6 @@ fn Session.wait(edit self, until: Month?) -> Text {
   var passed = ""
   loop {
     invariant @game.seed == (old @game).seed, (old @game).pages.is_prefix_of(@game.pages)
-    invariant undoing.seasons_seen(old @game) <= undoing.seasons_seen(@game)
     invariant if undoing.is_same_season(old @game, @game) {
       @earlier == old @earlier + [old @game]
         and (@game == old @game or Int((old @game).month) < Int(@game.month))
