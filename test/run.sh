@@ -36,6 +36,38 @@ expect_text 'The candles saved'
 expect_text 'The hedges saved'
 expect_text 'The lease is over'
 
+# A summer's work in hundreds of small steps, all undone, leaves each year as it would have been.
+each_limb() {
+  for tree in A B C D E; do
+    for limb in 1.1 1.2 1.3 2.1 2.2 2.3 3.1 3.2 3.3 4.1 4.2 4.3; do echo "$1 $tree$limb $2"; done
+  done
+}
+
+undone_summer() {
+  for _ in june august; do
+    printf 'hire\nhire\nhire\n'
+    for keep in 450 400 350 300 250 200 150 100 50; do each_limb thin "to $keep"; done
+    echo next
+  done
+  each_limb pick ''
+  yes undo | head -500
+}
+
+lease_with() {
+  for _ in 1 2 3 4 5 6 7 8 9 10 11 12; do
+    echo next
+    "$1"
+    printf 'thin all\nnext october\npick all\nnext\n'
+  done | "$PROGRAM" --seed 2 > out
+  sed -n '/== The lease is over/,$p' out
+}
+
+lease_with true > plain
+lease_with undone_summer > undone
+expect_text 'Undone.'
+expect_text 'You leave with'
+diff plain undone
+
 # A tree or a row is paid for once, however often it's named.
 {
   printf 'candles '; yes c4 | head -20000 | tr '\n' ' '
