@@ -123,6 +123,12 @@ in src/rules/, with their own numbers, and the game is proved to follow them.
   spending. Nothing that you type changes it afterward.
 - Once the lease is over, nothing that you type changes the orchard or your cash.
 
+**Undo**
+- A line that changes the game is one step, and any other is none. While the lease lasts, `undo` puts
+  the game back exactly as it stood before the latest step. With no step left, it leaves it alone.
+- Steps are kept until March, September or October ends, and no longer. Nothing that you type takes
+  you back into one of those months once it has ended.
+
 The proofs are about the numbers that the game keeps, and not the words that it prints. They take
 each variety's days, buds and price from the game's own table, and each year's weather from the
 game's own dice.
@@ -130,7 +136,8 @@ game's own dice.
 ## What's only tested
 
 - That a typed line becomes the right jobs on the right limbs, trees or rows, how far `thin` goes
-  without a number, how far `next` skips, and that `undo` restores the game exactly.
+  without a number, how far `next` skips, and which lines count as `undo`.
+- The reason that `undo` gives when it can't go back, and October's warning about hanging fruit.
 - All that the screens and books print, including which trees they name as a limb's pollinators, and
   the totals that were spent and saved.
 - That a game with no hands, candles or hedges has the crops and cash that it had before they were
