@@ -124,8 +124,9 @@ in src/rules/, with their own numbers, and the game is proved to follow them.
 - Once the lease is over, nothing that you type changes the orchard or your cash.
 
 **Undo**
-- A line that changes the game is one step, and any other is none. While the lease lasts, `undo` puts
-  the game back exactly as it stood before the latest step. With no step left, it leaves it alone.
+- While the lease lasts, `undo` puts the game back exactly as it stood before the latest step. With no
+  step left, it changes nothing in the game.
+- Any other line is one step if it changes the game, and none if it doesn't.
 - Steps are kept until March, September or October ends, and no longer. Nothing that you type takes
   you back into one of those months once it has ended.
 
