@@ -63,22 +63,26 @@ The varieties' names are real, but their numbers are made for the game.
 
 ## What's proved
 
-These hold for every seed and every run of moves. Most of the rules are written out a second time
-in src/rules/, with their own numbers, and the game is proved to follow them.
+These hold for every seed and every run of moves. What `undo` takes back counts as never having
+happened. Most of the rules are written out a second time in src/rules/, with their own numbers, and
+the game is proved to follow them.
+
+The proofs are about the numbers that the game keeps. Reading what you type, and printing the reply,
+are only tested.
 
 **Work**
 - A graft, a thinning or a picking is refused only for the reason that's given, and then changes
   nothing. Otherwise it's carried out, on that limb alone, for its hours and its price.
-- Thinning takes off the number asked for, or as many as the hours left allow. It counts as early in
-  June, and as late in August.
+- Thinning brings a limb down to the number asked for, or as near as the hours left allow. It counts
+  as early in June, and as late in August.
 - A limb keeps its variety until that same limb is grafted.
-- No job, no purchase and no passing month can crash.
+- Working out a job, a purchase or a passing month can't crash the game.
 
 **Hands, candles and hedges**
 - Each is refused only for the reason that's given, and then changes nothing. Otherwise you pay its
   price and hours once, the books put it under its own heading, and you get just that one thing.
   There's no other way to get one.
-- Each month begins with its usual hours and no hands, and can have at most three.
+- Each month begins with its usual hours and no hands. You can hire at most three in it.
 - Candles take 2°C off any frost but the black one, on their own tree alone, and are gone by the next
   March. A hedge halves a gale's share, in its own row alone, once it has stood for two winters.
 - Given the same buds, candles never make a limb lose more to frost. Given the same apples, a hedge
@@ -88,31 +92,32 @@ in src/rules/, with their own numbers, and the game is proved to follow them.
 
 **Pollen**
 - A limb sets fruit only if, on a day that it's in flower, a compatible variety has at least 10 open
-  blossoms that the frost hasn't killed, on the same or a neighboring tree.
-- Its live blossom sets for the share of its days that had such pollen, rounded down to a whole
-  percent, and then to a whole apple.
+  blossoms that the frost hasn't yet killed, on the same or a neighboring tree.
+- If it has such pollen on half its days in flower, half of the blossom that the frost spared sets,
+  and likewise for any other share. That's rounded down to a whole percent, and then a whole apple.
 
 **Sap**
-- The months come in order, and a year gives each tree each spell's sap once, shared among the
-  apples on all its limbs. What a tree sells and still carries never outweighs the sap it has had.
+- The months come in order. A tree gets sap just three times a year, as June, August and September
+  end, and the apples on all its limbs share it.
+- The apples sold from a tree and those still on it never outweigh the sap it has had that year.
 - Between your jobs, no apple leaves a tree before winter, except for the gale's share.
 
 **Buds**
-- Each March's buds are those that the tree's crop after last June allows, on every limb that
-  hasn't been grafted since. Nothing that happens from August to October changes them.
+- A limb's buds in March follow from its whole tree's crop at the end of last June, unless it has
+  been grafted since. Nothing that happens from August to October changes them.
 - A heavier crop never gives more buds. 23 more apples on a tree always give fewer, until a limb is
   down to its last 4%.
-- Twice a comfortable crop leaves any variety at most 34% of its buds, and the old ones 4%. A
-  comfortable crop leaves at least 40%, and a year's rest all of them. A limb always keeps a few.
-  For a graft's first bloom, these are shares of half a grown limb's buds.
+- A year with no crop leaves a limb all its buds, and a comfortable crop (a load of 100%) at least
+  40%. Twice that crop leaves at most 34%, or 4% on Miller, Bramley and Laxton. No crop takes them
+  all. For a graft's first bloom, these are shares of half a grown limb's buds.
 - Every game has one black frost, in year 3, 4 or 5, and nothing sets that year. The next March,
   every limb has all its buds, or half if it was grafted in the frost's year.
 
 **Prices**
 - The valley's crop follows from its last one and that year's weather, whatever you do. Every offer
   and every sale is at that crop's price.
-- The same apples never clear less in a leaner year, and their price a kilo is higher if the
-  valley's crop is at least 5 points smaller.
+- The same apples never earn less when the valley's crop is smaller. If it's smaller by at least 5%
+  of a full crop, their price a kilo is higher.
 
 **Books**
 - Every blossom on a limb is accounted for, and every apple that's picked is in a sale.
@@ -124,20 +129,20 @@ in src/rules/, with their own numbers, and the game is proved to follow them.
 - Once the lease is over, nothing that you type changes the orchard or your cash.
 
 **Undo**
-- While the lease lasts, `undo` puts the game back exactly as it stood before the latest step. With no
-  step left, it changes nothing in the game.
-- Any other line is one step if it changes the game, and none if it doesn't.
-- Steps are kept until March, September or October ends, and no longer. Nothing that you type takes
-  you back into one of those months once it has ended.
+- A `next` that leaves or skips March, September or October is final, with all that came before it.
+  Nothing that you type takes you back past it.
+- Every other line that changed the game can be taken back, latest first, with one `undo` each. The
+  month, cash, hours, hands, orchard and books are then exactly as they were before that line.
+- With no such line left, `undo` changes nothing.
 
-The proofs are about the numbers that the game keeps, and not the words that it prints. They take
-each variety's days, buds and price from the game's own table, and each year's weather from the
-game's own dice.
+The proofs take three things from the game itself: its table of each variety's days, buds and price,
+its dice for the weather, and its formula for the exact number of buds, within the limits above.
 
 ## What's only tested
 
 - That a typed line becomes the right jobs on the right limbs, trees or rows, how far `thin` goes
   without a number, how far `next` skips, and which lines count as `undo`.
+- That looking at a screen or the books changes nothing, and so leaves nothing to undo.
 - The reason that `undo` gives when it can't go back, and October's warning about hanging fruit.
 - All that the screens and books print, including which trees they name as a limb's pollinators, and
   the totals that were spent and saved.
@@ -149,5 +154,5 @@ game's own dice.
 - That thinning in June tames the swing over several years. Simple computer players check that the
   game can be won, and that it nearly always takes both grafting and timely thinning.
 
-In the commands, screens and books, indexes and arithmetic that aren't proved safe are checked at
-run time.
+The code that reads your commands and prints the replies isn't proved free of crashes. A number out
+of range there would stop the game.
