@@ -1,10 +1,7 @@
 # Notes
 
 ## Open questions
-- Should `undo` take back a `next` that leaves or skips March, September or October? The ticket makes
-  no exception, but here it doesn't, since rules 8 and 11 outrank it. Leaving March shows the frost,
-  and leaving September the gale, so I could go back and set candles or pick with the weather known.
-  Leaving October finishes the year's page. To allow any of them, those rules would have to give way.
+None.
 
 ## Rules that must always hold
 1. A limb sets fruit only if a compatible variety blooms within reach at the same time.

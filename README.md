@@ -29,6 +29,9 @@ What you spend comes off your score:
 The map marks candles with `*`, a young hedge with `h` and a grown one with `H`. The news and each
 limb's story say what they saved, and the books say what you spent.
 
+`next MONTH` skips ahead, so `next june` in June means next year's June. It stops in October on the
+way if there's fruit worth picking.
+
 `undo` is free. It takes back this month's work, an order at a time, then the `next` that brought you
 here, and so on. So from August or September you can go back to the June that you left. But a `next`
 that leaves or skips March, September or October is final, since by then you've seen whether a frost
@@ -54,10 +57,16 @@ The harvest books then explain each limb:
       It had 600 of a grown limb's 600 buds, after the tree's year of rest.
       None set, as no variety that suits it flowered in reach on May 10-19.
 
+A variety in `book`, as in `book cox 3`, means the limbs that have it today, whatever they had in that
+year.
+
 The game saves nothing, but a seed and your moves replay it exactly. This keeps them in a file, and
 carries on where you stopped. Leave with Ctrl-D, and not with `quit`.
 
     touch moves; { cat moves; tee -a moves; } | tmp/main --seed 2
+
+A file of moves must end in a newline, and replays exactly only in the version of the game that it was
+played in.
 
 The varieties' names are real, but their numbers are made for the game.
 

@@ -603,3 +603,16 @@ test "a lease with undos goes just as one in which the undone lines were never t
   expect careful.game == session.game
   expect nexts_undone > 0
 }
+
+test "next june in June means next year's, unless there's fruit to stop for" {
+  var session = Session(2)
+  expect session.say("next; next june").starts_with("== October, year 1")
+  session.idle_until(3, :june)
+  expect session.say("next june").contains("== June, year 4")
+}
+
+test "a variety in book means the limbs that have it today" {
+  var session = Session(2)
+  by_variety = session.say("next october; pick all; next; graft B2 cox; book cox 1")
+  expect by_variety.starts_with("B2.1, Laxton, year 1") and by_variety == session.say("book B2 1")
+}
