@@ -616,3 +616,40 @@ test "a variety in book means the limbs that have it today" {
   by_variety = session.say("next october; pick all; next; graft B2 cox; book cox 1")
   expect by_variety.starts_with("B2.1, Laxton, year 1") and by_variety == session.say("book B2 1")
 }
+
+test "a graft names the tree that it leaves without pollen for good" {
+  var session = Session(2)
+  expect session.say("graft C1 bramley") == """
+    Grafted Bramley onto C1.1, C1.2 and C1.3, to flower next year. That leaves B1
+    with no pollen, and the loss lasts.
+    == March, year 1 of 12: £60.00, 15 hours left ==
+    """
+}
+
+test "a graft names the tree that it leaves without pollen for a year" {
+  var session = Session(2)
+  expect session.hear("graft C1.1 C1.2 grieve").contains("to flower next year. == March")
+  expect session.hear("graft C1.3 grieve")
+    .contains("next year. That leaves B1 with no pollen for this year only. == March")
+}
+
+test "a graft that takes no limb's last pollen has no warning" {
+  var session = Session(2)
+  expect session.say("graft D1.3 A2.3 grieve") == """
+    Grafted Grieve onto D1.3 and A2.3, to flower next year.
+    == March, year 1 of 12: £90.00, 20 hours left ==
+    """
+}
+
+test "a graft in the last year is made, but isn't promised any blossom" {
+  var session = Session(2)
+  for _ in 0..10 { _ = session.say("next october; pick all; next") }
+  expect session.hear("graft B2 cox").contains("to flower next year")
+  expect session.say("undo; next october; pick all; next")
+    .starts_with("== March, year 12 of 12: £2,923.15,")
+
+  reply = session.hear("graft B2 cox")
+  expect reply.contains("but the lease ends before the grafts can flower.")
+  expect not reply.contains("next year") and session.pence_and_hours() == (283_315, 15)
+  expect session.hear("graft C2.1 cox").contains("but the lease ends before the graft can flower.")
+}
