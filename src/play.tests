@@ -5,6 +5,7 @@ import ./games { Game, Job, Page, Purchase }
 import ./layout { Place, all_places }
 import ./news
 import ./orchards { Orchard }
+import ./orders
 import ./screens
 import ./varieties { Variety }
 
@@ -182,12 +183,12 @@ fn story_of(game: Game, place: Place, year: Int) -> Text {
   books.stories(game, [place], year).words().list().join(" ")
 }
 
-fn has_partner_with_buds(page: Page, place: Place) -> Bool {
-  variety = page.orchard.limb(place).variety
+fn has_partner(orchard: Orchard, place: Place, fewest_buds: Int) -> Bool {
+  variety = orchard.limb(place).variety
   all_places.any(other => {
-    donor = page.orchard.limb(other)
+    donor = orchard.limb(other)
     suits(donor.variety, variety)
-      and donor.tally.blossoms > 0
+      and donor.tally.blossoms >= fewest_buds
       and max(donor.variety.opens, variety.opens) <= min(donor.variety.closes, variety.closes)
       and are_neighbors(place, other)
   })
@@ -199,7 +200,7 @@ test "the books blame the lack of a partner just when a limb's live blossom had 
   for place in all_places {
     tally = page.orchard.limb(place).tally
     expect story_of(game, place, 2).contains("no variety that suits it flowered")
-      == (tally.frosted < tally.blossoms and not has_partner_with_buds(page, place))
+      == (tally.frosted < tally.blossoms and not has_partner(page.orchard, place, fewest_buds: 1))
   }
 }
 
@@ -293,4 +294,64 @@ test "what the news and stories say was saved is the loss without shelter, less 
 
     expect (number_after(" saved ", news.of_month(later).replace("\n", " ")) else 0) == total
   })
+}
+
+// The limbs that a reply says are left that way, whether it names them or their whole tree.
+fn limbs_left(plight: Str, reply: Str) -> List<Place> {
+  sentence = reply.split_text(". ").first_where(each => each.contains(plight)) else return []
+  unpunctuated = sentence.replace(",", "")
+  names = unpunctuated.words().list()
+  all_places.filter(place => names.has(place.label()) or names.has(place.label()[..2]))
+}
+
+// Grafts those limbs, and returns how many others lost their pollen for good, and for a year.
+fn expect_honest_graft(edit game: Game, places: [Place], variety: Variety) -> (Int, Int) {
+  before = game.orchard
+  reply = orders.carry_out(edit game, places, :graft(variety)).replace("\n", " ")
+  after = game.orchard
+  others = all_places.filter(place => after.limb(place) == before.limb(place))
+
+  // `pollen` counts every partner, and `look` only those with 10 buds.
+  lasting =
+    others.filter(place => has_partner(before, place, 0) and not has_partner(after, place, 0))
+  passing = others.filter(place => {
+    after.limb(place).tally.blossoms > 0
+      and has_partner(before, place, 10)
+      and not has_partner(after, place, 10)
+      and not lasting.has(place)
+  })
+
+  expect limbs_left("the loss lasts", reply) == lasting
+  expect limbs_left("this year only", reply) == passing
+
+  expect reply.contains("to flower next year") == (after != before and game.year() < 12)
+  expect reply.contains("the lease ends") == (after != before and game.year() == 12)
+  (lasting.size, passing.size)
+}
+
+test "a graft's reply tells of just the limbs that lose their last pollen, and for how long" {
+  var lasting = 0, passing = 0
+  for seed in 0..8 {
+    var game = Game(seed), rng = random.new(seed)
+    while not game.is_over() {
+      if game.month is :march {
+        for _ in 0..3 {
+          // A few limbs of one variety are the likeliest to be some other's last partners.
+          stock = game.orchard.limb(all_places[rng.below(60)]).variety
+          places = all_places.filter(place => game.orchard.limb(place).variety == stock)
+          scion = Variety.all[rng.below(Variety.all.size)]
+          losses = expect_honest_graft(edit game, places.first_items(rng.between(1, 4)), scion)
+          lasting += losses.0
+          passing += losses.1
+        }
+      }
+
+      // This pays for next year's grafts.
+      _ = orders.carry_out(edit game, all_places, :thin(none))
+      _ = orders.carry_out(edit game, all_places, :pick)
+      game.advance()
+    }
+  }
+
+  expect lasting > 20 and passing > 20
 }
