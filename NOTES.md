@@ -27,6 +27,7 @@ None.
     were for sale.
 16. After an `undo`, the orchard, my cash and the books go on exactly as if I had never typed what it
     took back.
+17. No graft takes away another limb's last pollen without my being told.
 
 ## Other rules that a player would notice
 - A limb sets the share of its live blossom that matches the share of its days with pollen. A limb
@@ -48,7 +49,11 @@ None.
 - A hedge is young in the year that it's planted and the next, so year 10 is the last for planting.
   It saves nothing on a limb that was picked in September.
 - What candles saved is the blossom on their own trees, and not the fruit that its pollen set nearby.
-- A graft is still allowed in year 12, though no hint offers it.
+- A graft is still allowed in year 12, though no hint offers it, and its reply says that the lease
+  ends before it can flower.
+- A graft's reply names the other limbs that had pollen before the order and have none after it, or
+  just their tree if that's all three. The loss lasts if `pollen` would count it. Otherwise it's for
+  this year only, as `look` counts it, and is told only of limbs with buds. Neither allows for frost.
 - With no number, `thin` leaves a limb its share of a comfortable crop. The tree is only comfortable
   once all its limbs are down to that.
 - An order does what it can, in the order given, and says what it left. A limb, tree or row that it

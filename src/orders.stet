@@ -1,7 +1,7 @@
 // Carries out an order on many limbs, and reports what came of it.
 import ./commands { Order }
 import ./games { Game, Job, Refusal }
-import ./layout { Place }
+import ./layout { Place, all_places }
 import ./orchards { Orchard }
 import ./rules/ledger
 import ./trees
@@ -28,7 +28,7 @@ pub fn carry_out(edit game: Game, places: [Place], order: Order) -> Text {
   var report = List<Text>()
   if not done.is_empty() {
     report.push(match order {
-      :graft(variety) => grafting_report(game.orchard, done, variety)
+      :graft(variety) => grafting_report(before, game, done, variety)
       :thin(_) => thinning_report(before, game.orchard)
       :pick => picking_report(game.orchard, done)
     })
@@ -57,18 +57,69 @@ fn job_for(order: Order, tree: trees.Tree) -> Job {
   }
 }
 
-fn grafting_report(orchard: Orchard, places: [Place], variety: Variety) -> Text {
-  var report = "Grafted {variety.title} onto {labels(places)}, to flower next year."
-  blooming = orchard.in_full_bloom()
-  lonely = places.filter(place => blooming.pollen_days(place.plot, variety, Weather {}) == 0)
-  if not lonely.is_empty() {
-    report += " As things stand, no pollen will reach {labels(lonely)}."
+fn grafting_report(before: Orchard, game: Game, grafted: [Place], variety: Variety) -> Text {
+  grafts = if grafted.size == 1 { "graft" } else { "grafts" }
+  outlook = if game.year() < games.lease_years {
+    "to flower next year"
+  } else {
+    "but the lease ends before the {grafts} can flower"
   }
 
-  paragraph(report)
+  var report: List<Text> = ["Grafted {variety.title} onto {labels(grafted)}, {outlook}."]
+  report += pollen_warnings(before, game.orchard, grafted)
+  paragraph(report.join(" "))
+}
+
+// A loss lasts if it would be there with every limb in full bloom, as `pollen` shows it. Otherwise
+// it's only that of this year's buds, as `look` shows it.
+fn pollen_warnings(before: Orchard, after: Orchard, grafted: [Place]) -> List<Text> {
+  (blooming_before, blooming_after) = (before.in_full_bloom(), after.in_full_bloom())
+  lonely = grafted.filter(place => not gets_pollen(blooming_after, place))
+  others = all_places.filter(place => not grafted.has(place))
+  lasting = others.filter(place => loses_pollen(blooming_before, blooming_after, place))
+  passing = others.filter(place => {
+    after.limb(place).tally.blossoms > 0
+      and not lasting.has(place)
+      and loses_pollen(before, after, place)
+  })
+
+  var warnings = List<Text>()
+  if not lonely.is_empty() {
+    warnings.push("As things stand, no pollen will reach {labels(lonely)}.")
+  }
+
+  if not lasting.is_empty() {
+    warnings.push("That leaves {trees_or_limbs(lasting)} with no pollen, and the loss lasts.")
+  }
+
+  if not passing.is_empty() {
+    warnings.push("That leaves {trees_or_limbs(passing)} with no pollen for this year only.")
+  }
+
+  warnings
+}
+
+// This assumes a fair spring, since a warning mustn't give away the frost.
+fn gets_pollen(orchard: Orchard, place: Place) -> Bool {
+  orchard.pollen_days(place.plot, orchard.limb(place).variety, Weather {}) > 0
+}
+
+fn loses_pollen(before: Orchard, after: Orchard, place: Place) -> Bool {
+  not gets_pollen(after, place) and gets_pollen(before, place)
 }
 
 fn labels(places: [Place]) -> Text { listed(places.map(place => place.label())) }
+
+// A tree's name alone stands for all three of its limbs.
+fn trees_or_limbs(places: [Place]) -> Text {
+  var names = List<Text>()
+  for place in places {
+    is_whole = places.count(other => other.plot == place.plot) == layout.limbs_per_tree
+    _ = names.push_unique(if is_whole { layout.plot_name(place.plot) } else { place.label() })
+  }
+
+  listed(names)
+}
 
 fn thinning_report(before: Orchard, after: Orchard) -> Text {
   var rows: List<List<Text>> = [["Tree", "Thinned", "Load", "Next year's buds"]]
