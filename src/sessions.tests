@@ -653,3 +653,18 @@ test "a graft in the last year is made, but isn't promised any blossom" {
   expect not reply.contains("next year") and session.pence_and_hours() == (283_315, 15)
   expect session.hear("graft C2.1 cox").contains("but the lease ends before the graft can flower.")
 }
+
+test "a half-grown limb's story puts half its buds down to age, and only the rest to the load" {
+  (thinning, further_loss) = each(
+    ("thin D1 to 1", ""),
+    ("thin D1 to 0", ""),
+    (
+      "thin D1",
+      " The June before left its tree with a load of 100%, which brought that down to 147.",
+    ),
+  )
+  var session = Session(2)
+  _ = session.say("graft D1.3 grieve; next; {thinning}; next october; pick all; next; next")
+  expect session.hear("book D1.3")
+    .contains("picked Its age halved a grown limb's 440 buds to 220.{further_loss} It had pollen")
+}
