@@ -355,3 +355,35 @@ test "a graft's reply tells of just the limbs that lose their last pollen, and f
 
   expect lasting > 20 and passing > 20
 }
+
+test "the reasons that a story gives for a limb's buds are true, and account for them all" {
+  game = play_at_random(each(0..6), _ => {})
+  for at, page in game.pages {
+    for place in all_places {
+      limb = page.orchard.limb(place)
+      if limb.growth is :scion { continue }
+
+      story = story_of(game, place, page.year).replace("%", "")
+      full = number_after("a grown limb's ", story) else panic("the story gives a full bloom")
+      load = number_after("a load of ", story)
+      if load is some(percent) {
+        tree = game.pages[at - 1].orchard.trees[place.plot]
+        expect percent == 100 * tree.midsummer_crop() / tree.strength
+      }
+
+      is_halved = story.contains("age halved")
+      expect is_halved == (limb.growth is :young)
+
+      grown = full * max(100 - (load else 0) * 100 / limb.variety.spent_at, 4) / 100
+      buds = if is_halved { grown / 2 } else { grown }
+      expect buds == limb.tally.blossoms
+      if is_halved {
+        expect number_after("buds to ", story) == full / 2
+        expect (number_after("down to ", story) else (full / 2)) == buds
+        expect (load is not none) == (buds < full / 2)
+      } else {
+        expect number_after("It had ", story) == buds
+      }
+    }
+  }
+}
