@@ -15,7 +15,7 @@ None.
 7. The books account for every blossom on every limb, and for every penny.
 8. A sale stays in the books unless I undo it that month, and a finished year's page never changes.
 9. A job is either carried out as I asked, as far as the hours go, or refused for a true reason.
-10. A reason that the books give for a limb's yield is true of that limb.
+10. Every reason and number that the books give for a limb's yield is true of that limb.
 11. Nothing on a screen foretells the weather.
 12. I pay once for just what I get, and I'm never in debt. What's refused costs nothing, and only
     `undo` gives a refund.
@@ -71,4 +71,6 @@ None.
 - Play goes on after the orchard is restored, and a poor year afterward doesn't undo it.
 - On a year's page, a limb that set fruit but gave none is hanging, unpicked or stripped, whatever
   its spring was like. The books don't say in which month a limb was picked.
+- A half-grown limb's story says that its age halved its buds, and to how many. It names its tree's
+  load only if that cost it more.
 - In `book`, a number at the end is a year, and not a row.

@@ -163,17 +163,32 @@ fn story(pages: [Page], place: Place, is_open: Bool) -> Text {
 }
 
 fn budding(year_before: read Page?, limb: Limb, place: Place) -> Text {
-  if limb.growth is :scion {
-    return "It was grafted that March, and spent the year growing."
-  }
+  (buds, full) = (limb.tally.blossoms, limb.variety.full_buds)
+  last_load = june_load(year_before, place)
+  match limb.growth {
+    :scion => "It was grafted that March, and spent the year growing."
+    :young => {
+      halved = "Its age halved a grown limb's {full} buds to {full / 2}."
+      if last_load is some(load) and buds < full / 2 {
+        return "{halved} The June before left its tree with a load of {load}%, which brought that "
+          + "down to {buds}."
+      }
 
-  buds = "It had {limb.tally.blossoms} of a grown limb's {limb.variety.full_buds} buds"
-  if year_before is some(page) and page.orchard.trees[place.plot].midsummer_crop() > 0 {
-    tree = page.orchard.trees[place.plot]
-    return "{buds}, as the June before left its tree with a load of {tree.load_of(tree.midsummer_crop())}%."
+      halved
+    }
+    :grown => {
+      had = "It had {buds} of a grown limb's {full} buds"
+      load = last_load else return "{had}, after the tree's year of rest."
+      "{had}, as the June before left its tree with a load of {load}%."
+    }
   }
+}
 
-  "{buds}, after the tree's year of rest."
+// This is none if the tree rested, as they all did in the year before the lease.
+fn june_load(page: read Page?, place: Place) -> Int? {
+  tree = (try page).orchard.trees[place.plot]
+  if tree.midsummer_crop() == 0 { return none }
+  tree.load_of(tree.midsummer_crop())
 }
 
 fn flowering(page: Page, place: Place) -> List<Text> {
