@@ -668,3 +668,30 @@ test "a half-grown limb's story puts half its buds down to age, and only the res
   expect session.hear("book D1.3")
     .contains("picked Its age halved a grown limb's 440 buds to 220.{further_loss} It had pollen")
 }
+
+test "a story tells of the sap that September's picking freed, if its own apples got any" {
+  var session = Session(2)
+  _ = session.say("next; thin B2 to 400; next september; pick B2.1 B2.2")
+  expect session.hear("book B2.3").ends_with("shared among 1,200. It still carries 400 apples.")
+
+  story = session.hear("next; pick B2; book B2.3")
+  expect story.contains("shared among 1,200 until September's picking left 400.")
+  expect story.contains("You picked 400 apples of 110 g in October,")
+  expect session.hear("book B2.1")
+    .contains("among 1,200. You picked 400 apples of 92 g in September,")
+}
+
+test "a story leaves out September's picking if that took nothing from its tree" {
+  var session = Session(2)
+  expect session.hear("next; thin B2 to 400; next september; next; pick B2; book B2.3")
+    .contains("among 1,200. You picked 400 apples of 102 g in October,")
+}
+
+test "a story tells of August's thinning and September's picking in turn" {
+  var session = Session(2)
+  story = session.hear("next; next; thin B2 to 200; next; pick B2.1; next; pick B2; book B2.3")
+  expect story.contains(
+    "among 1,440 until August's thinning left 600, and September's picking left 400."
+  )
+  expect story.contains("You picked 200 apples of 126 g in October,")
+}
