@@ -248,17 +248,50 @@ fn number_after(words: Str, story: Str) -> Int? {
   rest.cut(' ').0.replace(",", "").trim_suffix(".").to_int()
 }
 
+// An apple's weight, worked out from nothing but its limb's story.
+fn grams_by(story: Str) -> Int {
+  strength = number_after("sap suits ", story) else panic("the story gives the tree's strength")
+  early = number_after("shared among ", story) else panic("the story gives the tree's crop")
+  late = number_after("thinning left ", story) else early
+  by_september = 140 * strength / (strength + early) + 130 * strength / (strength + late)
+  if story.contains(" g in September") { return by_september }
+
+  autumn = number_after("picking left ", story) else late
+  by_september + 30 * strength / (strength + autumn)
+}
+
 test "the sharing of sap that a story tells of accounts for the weight of its apples" {
   game = play_at_random(each(0..6), _ => {})
   for page in game.pages {
     for place in all_places {
-      sale = page.orchard.limb(place).sale else continue
+      limb = page.orchard.limb(place)
+      if limb.sale is none and limb.tally.hanging == 0 { continue }
+
       story = story_of(game, place, page.year)
-      strength = number_after("sap suits ", story) else panic("the story gives the tree's strength")
-      early = number_after("shared among ", story) else panic("the story gives the tree's crop")
-      late = number_after("thinning left ", story) else early
-      by_september = 140 * strength / (strength + early) + 130 * strength / (strength + late)
-      expect by_september <= sale.grams_each < by_september + 30  // Autumn adds less than 30 g.
+      grams = limb.sale?.grams_each else page.orchard.trees[place.plot].apple_grams
+      expect grams_by(story) == grams
+      expect story.contains(" of {grams} g")
+    }
+  }
+}
+
+test "a story gives the month of its sale, and what September's picking left for the autumn" {
+  var septembers = List<Orchard>()
+  game = play_at_random(each(0..6), now => {
+    if now.month is :september { septembers.push(now.orchard) }
+  })
+
+  for at, page in game.pages {
+    for place in all_places {
+      story = story_of(game, place, page.year)
+      tree = septembers[at].trees[place.plot]
+      limb = tree.limbs[place.level]
+      expect story.contains(" g in September") == (limb.sale is not none)
+      expect story.contains(" g in October") == (limb.sale != page.orchard.limb(place).sale)
+
+      had_more_sap = limb.tally.hanging > 0 and tree.limbs.any(other => other.sale is not none)
+      expect number_after("September's picking left ", story)
+        == if had_more_sap { some(tree.hanging()) } else { none }
     }
   }
 }
