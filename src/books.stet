@@ -124,7 +124,7 @@ fn verdict(page: Page, place: Place, is_open: Bool) -> Text {
     return if is_open { "hanging" } else { "unpicked" }
   }
 
-  if tally.fruit_set() > 0 and tally.picked == 0 { return "stripped" }
+  if tally.fruit_set() > 0 and tally.picked() == 0 { return "stripped" }
   if tally.unpollinated > 0 and page.orchard.pollen_days(place.plot, limb.variety, page.sky) == 0 {
     return "no pollen"
   }
@@ -132,7 +132,7 @@ fn verdict(page: Page, place: Place, is_open: Bool) -> Text {
   if 2 * tally.frosted >= tally.blossoms { return "frosted" }
   if 5 * tally.blossoms < limb.variety.full_buds { return "few buds" }
   if tally.unpollinated > tally.fruit_set() { return "poor pollen" }
-  if 2 * tally.windfalls > tally.picked { return "gale" }
+  if 2 * tally.windfalls > tally.picked() { return "gale" }
   sale = limb.sale else panic("a limb that set nothing was frosted or short of pollen")
   sale.grade().name
 }

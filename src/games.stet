@@ -283,7 +283,8 @@ fn Game.pick(edit self, place: Place) {
 
   @pence += sale.profit()
   edit limb = @orchard.trees[place.plot].limbs[place.level]
-  limb.tally.remove(sale.apples, :picked)
+  fate: tallies.Fate = if @month is :september { :picked_early } else { :picked_late }
+  limb.tally.remove(sale.apples, fate)
   limb.sale = sale
   proof ledger.earnings_after_one_change(old @orchard, @orchard, place)
   proof seasons.work_stays_within_the_sap(@month, old @orchard, @orchard)

@@ -94,7 +94,7 @@ test "the books account for every penny, and every apple that was sold" {
       expect page.spent.hedges == 12_000 * page.orchard.hedges.count(hedge => hedge is :first_year)
       for place in all_places {
         limb = page.orchard.limb(place)
-        expect limb.tally.picked == (limb.sale?.apples else 0)
+        expect limb.tally.picked() == (limb.sale?.apples else 0)
         sale = limb.sale else continue
         pence += sale.apples * sale.grams_each * sale.pence_per_kilo / 1000 - sale.apples
       }
@@ -208,7 +208,7 @@ test "the books blame the lack of a partner just when a limb's live blossom had 
 fn explains(reason: Str, page: Page, place: Place, is_open: Bool) -> Bool {
   limb = page.orchard.limb(place)
   tally = limb.tally
-  if tally.fruit_set() > 0 and tally.picked == 0 {
+  if tally.fruit_set() > 0 and tally.picked() == 0 {
     if tally.hanging == 0 { return reason == "stripped" }
     return reason == if is_open { "hanging" } else { "unpicked" }
   }
@@ -217,10 +217,10 @@ fn explains(reason: Str, page: Page, place: Place, is_open: Bool) -> Bool {
   match reason {
     "new graft" => limb.growth is :scion
     "no pollen" => days == 0 and tally.unpollinated > 0
-    "poor pollen" => days > 0 and tally.unpollinated > tally.picked
-    "frosted" => tally.frosted > 0 and tally.frosted >= tally.picked
+    "poor pollen" => days > 0 and tally.unpollinated > tally.picked()
+    "frosted" => tally.frosted > 0 and tally.frosted >= tally.picked()
     "few buds" => 0 < 5 * tally.blossoms < limb.variety.full_buds
-    "gale" => 2 * tally.windfalls > tally.picked
+    "gale" => 2 * tally.windfalls > tally.picked()
     else => limb.sale is some(sale) and reason == sale.grade().name
   }
 }

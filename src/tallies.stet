@@ -2,8 +2,9 @@
 import ./varieties { Count }
 import ./weather { Percent }
 
-// The ways that an apple can leave its limb.
-pub type Fate = thinned_early | thinned_late | windfall | picked
+// The ways that an apple can leave its limb. Thinning is early in June and late in August, and
+// picking is early in September and late in October.
+pub type Fate = thinned_early | thinned_late | picked_early | windfall | picked_late
 
 pub type Tally {
   pub readonly blossoms: Count,
@@ -12,8 +13,9 @@ pub type Tally {
   pub readonly unpollinated: Count = 0,
   pub readonly thinned_early: Count = 0,
   pub readonly thinned_late: Count = 0,
+  pub readonly picked_early: Count = 0,
   pub readonly windfalls: Count = 0,
-  pub readonly picked: Count = 0,
+  pub readonly picked_late: Count = 0,
   pub readonly hanging: Count = 0,
 }
   // Every blossom is accounted for.
@@ -23,8 +25,9 @@ pub type Tally {
       + @unpollinated
       + @thinned_early
       + @thinned_late
+      + @picked_early
       + @windfalls
-      + @picked
+      + @picked_late
       + @hanging
 
 pub fn Tally.new(buds: Count) -> Tally { Tally { blossoms: buds, unopened: buds } }
@@ -59,10 +62,13 @@ pub fn Tally.remove(edit self, apples: Count, fate: Fate) {
   match fate {
     :thinned_early => @thinned_early += apples
     :thinned_late => @thinned_late += apples
+    :picked_early => @picked_early += apples
     :windfall => @windfalls += apples
-    :picked => @picked += apples
+    :picked_late => @picked_late += apples
   }
 }
+
+pub fn Tally.picked(self) -> Int { @picked_early + @picked_late }
 
 pub fn Tally.fruit_set(self) -> Int {
   claim result == @blossoms - @unopened - @frosted - @unpollinated
@@ -74,7 +80,7 @@ pub fn Tally.fruit_set(self) -> Int {
 pub fn Tally.midsummer_crop(self) -> Int {
   claim result == @blossoms - @unopened - @frosted - @unpollinated - @thinned_early
 
-  @thinned_late + @windfalls + @picked + @hanging
+  @thinned_late + @windfalls + @picked() + @hanging
 }
 
 test "each blossom ends up in one column" {
@@ -84,7 +90,7 @@ test "each blossom ends up in one column" {
   tally.remove(100, :thinned_early)
   tally.remove(60, :thinned_late)
   tally.remove(50, :windfall)
-  tally.remove(150, :picked)
-  expect (tally.thinned_late, tally.windfalls, tally.picked, tally.hanging) == (60, 50, 150, 0)
+  tally.remove(150, :picked_late)
+  expect (tally.thinned_late, tally.windfalls, tally.picked(), tally.hanging) == (60, 50, 150, 0)
   expect tally.fruit_set() == 360 and tally.midsummer_crop() == 260
 }

@@ -45,7 +45,7 @@ pub spec fn is_carried_out(before: Game, after: Game, place: Place, job: Job) ->
     }
     :pick => {
       sale = before.offer(place)
-      is_picked(was, now, sale) and hours == 0 and gain == cleared(sale)
+      is_picked(was, now, sale, before.month) and hours == 0 and gain == cleared(sale)
     }
   }
 }
@@ -62,15 +62,19 @@ spec fn is_thinned(was: Limb, now: Limb, apples: Int, month: Month) -> Bool {
     and now.tally.hanging == was.tally.hanging - apples
     and now.tally.thinned_early == was.tally.thinned_early + early
     and now.tally.thinned_late == was.tally.thinned_late + apples - early
-    and now.tally.picked == was.tally.picked
+    and now.tally.picked_early == was.tally.picked_early
+    and now.tally.picked_late == was.tally.picked_late
 }
 
-spec fn is_picked(was: Limb, now: Limb, sale: Sale) -> Bool {
+// Only September's picking counts as early.
+spec fn is_picked(was: Limb, now: Limb, sale: Sale, month: Month) -> Bool {
+  early = if month is :september { sale.apples } else { 0 }
   now == Limb { ..was, tally: now.tally, sale }
     and seasons.is_same_bloom(was.tally, now.tally)
     and sale.apples == was.tally.hanging
     and now.tally.hanging == 0
     and now.tally.thinned_early == was.tally.thinned_early
     and now.tally.thinned_late == was.tally.thinned_late
-    and now.tally.picked == was.tally.picked + sale.apples
+    and now.tally.picked_early == was.tally.picked_early + early
+    and now.tally.picked_late == was.tally.picked_late + sale.apples - early
 }

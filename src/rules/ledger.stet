@@ -10,8 +10,8 @@ import ./seasons
 
 // A limb is picked whole, and every apple that's picked is in its sale.
 spec fn is_written_down(limb: Limb) -> Bool {
-  sale = limb.sale else return limb.tally.picked == 0
-  sale.apples == limb.tally.picked and limb.tally.hanging == 0
+  sale = limb.sale else return limb.tally.picked() == 0
+  sale.apples == limb.tally.picked() and limb.tally.hanging == 0
 }
 
 pub spec fn records_every_picking(orchard: Orchard) -> Bool {

@@ -166,7 +166,8 @@ pub spec fn meets_the_gale(
     and now.tally.hanging == was.tally.hanging - fallen
     and now.tally.thinned_early == was.tally.thinned_early
     and now.tally.thinned_late == was.tally.thinned_late
-    and now.tally.picked == was.tally.picked
+    and now.tally.picked_early == was.tally.picked_early
+    and now.tally.picked_late == was.tally.picked_late
 }
 
 pub spec fn is_same_bloom(was: Tally, now: Tally) -> Bool {
