@@ -70,7 +70,9 @@ None.
 - March's spending is in `book`'s totals at once, though that year's page doesn't open until June.
 - Play goes on after the orchard is restored, and a poor year afterward doesn't undo it.
 - On a year's page, a limb that set fruit but gave none is hanging, unpicked or stripped, whatever
-  its spring was like. The books don't say in which month a limb was picked.
+  its spring was like.
+- A story gives the month of its sale. Once September has ended, that of a limb whose apples were
+  then hanging says how many September's picking left on the tree, before any gale, if it took any.
 - A half-grown limb's story says that its age halved its buds, and to how many. It names its tree's
   load only if that cost it more.
 - In `book`, a number at the end is a year, and not a row.

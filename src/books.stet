@@ -1,5 +1,5 @@
 // The harvest books, which explain each limb's yield.
-import ./games { Game, Page, Spending, good_year_kilos }
+import ./games { Game, Month, Page, Spending, good_year_kilos }
 import ./layout { Place }
 import ./market { Sale }
 import ./orchards { Orchard }
@@ -15,6 +15,14 @@ fn written_pages(game: Game) -> List<Page> {
   var pages = game.pages
   if game.month is not :march { pages.push(game.open_page()) }
   pages
+}
+
+// How far a page has been written. By October, its trees have had all their sap, and any gale.
+type Stage = before_october | october | finished
+
+fn stage_of(game: Game, year: Int) -> Stage {
+  if year < game.year() { return :finished }
+  if game.month is :october { :october } else { :before_october }
 }
 
 fn missing_page(pages: [Page], year: Int) -> Text? {
@@ -100,7 +108,7 @@ pub fn year_page(game: Game, year: Int) -> Text {
     var row: List<Text> = [layout.plot_name(plot)]
     for level, limb in tree.limbs {
       weight = kilos(picked_grams(limb)).pad_start(8)
-      reason = verdict(page, Place { plot, level }, year == game.year())
+      reason = verdict(page, Place { plot, level }, stage_of(game, year))
       row.push("{limb.variety.initial()}{weight} {reason}")
     }
 
@@ -114,14 +122,14 @@ pub fn year_page(game: Game, year: Int) -> Text {
 
 fn picked_grams(limb: Limb) -> Int { limb.sale?.grams() else 0 }
 
-fn verdict(page: Page, place: Place, is_open: Bool) -> Text {
+fn verdict(page: Page, place: Place, stage: Stage) -> Text {
   limb = page.orchard.limb(place)
   tally = limb.tally
   if limb.growth is :scion { return "new graft" }
 
   // A poor spring can't be why a limb that set fruit gave none.
   if tally.hanging > 0 {
-    return if is_open { "hanging" } else { "unpicked" }
+    return if stage is :finished { "unpicked" } else { "hanging" }
   }
 
   if tally.fruit_set() > 0 and tally.picked() == 0 { return "stripped" }
@@ -142,17 +150,17 @@ pub fn stories(game: Game, places: [Place], asked_year: Int?) -> Text {
   pages = written_pages(game)
   year = asked_year else pages.size
   if missing_page(pages, year) is some(apology) { return apology }
-  places.map(place => story(pages[..year], place, year == game.year())).join("\n\n")
+  places.map(place => story(pages[..year], place, stage_of(game, year))).join("\n\n")
 }
 
 // One limb's year, from its buds to its sale, as the last of the pages has it.
-fn story(pages: [Page], place: Place, is_open: Bool) -> Text {
+fn story(pages: [Page], place: Place, stage: Stage) -> Text {
   page = pages[pages.size - 1]
   limb = page.orchard.limb(place)
   var lines: List<Text> = [budding(pages.get(pages.size - 2), limb, place)]
   lines += flowering(page, place)
-  lines += growing(page, place)
-  lines += picking(page, place, is_open)
+  lines += growing(page, place, stage)
+  lines += picking(page, place, stage)
   if pages.size > 1 {
     history = pages.map(each => "{picked_grams(each.orchard.limb(place)) / 1000}")
     lines.push("Kilos picked, year by year: {history.join(", ")}.")
@@ -236,12 +244,16 @@ fn donor_words(orchard: Orchard, donors: [Place]) -> Text {
   listed(trees_by_variety.map((title, names) => "{title} ({names.join(", ")})"))
 }
 
-fn growing(page: Page, place: Place) -> List<Text> {
+fn growing(page: Page, place: Place, stage: Stage) -> List<Text> {
   tree = page.orchard.trees[place.plot]
   tally = tree.limbs[place.level].tally
   var lines = List<Text>()
   if tally.thinned_early > 0 { lines.push("You thinned {tally.thinned_early} in June.") }
-  if tally.midsummer_crop() > 0 { lines.push(sap_words(tree)) }
+  if tally.midsummer_crop() > 0 {
+    had_autumn_sap = stage is not :before_october and tally.autumn_crop() > 0
+    lines.push(sap_words(tree, had_autumn_sap))
+  }
+
   if tally.thinned_late > 0 {
     lines.push("You thinned {tally.thinned_late} in August, too late for the next year's buds.")
   }
@@ -256,21 +268,33 @@ fn growing(page: Page, place: Place) -> List<Text> {
   lines
 }
 
-fn sap_words(tree: Tree) -> Text {
+// September's picking matters only to a limb whose apples stayed on for the autumn's sap.
+fn sap_words(tree: Tree, had_autumn_sap: Bool) -> Text {
   crop = tree.midsummer_crop()
   sharing = "The tree's sap suits {tree.strength} apples, and was shared among {crop.with_commas()}"
   thinned = tree.limbs.sum(limb => limb.tally.thinned_late)
-  if thinned == 0 { return "{sharing}." }
-  "{sharing} until August's thinning left {(crop - thinned).with_commas()}."
+  picked = tree.limbs.sum(limb => limb.tally.picked_early)
+  var changes = List<Text>()
+  if thinned > 0 {
+    changes.push("August's thinning left {(crop - thinned).with_commas()}")
+  }
+
+  if picked > 0 and had_autumn_sap {
+    changes.push("September's picking left {(crop - thinned - picked).with_commas()}")
+  }
+
+  if changes.is_empty() { "{sharing}." } else { "{sharing} until {changes.join(", and ")}." }
 }
 
-fn picking(page: Page, place: Place, is_open: Bool) -> List<Text> {
+fn picking(page: Page, place: Place, stage: Stage) -> List<Text> {
   limb = page.orchard.limb(place)
-  if limb.sale is some(sale) { return [sale_words(sale)] }
+  if limb.sale is some(sale) {
+    return [sale_words(sale, if limb.tally.picked_early > 0 { :september } else { :october })]
+  }
 
   left = limb.tally.hanging
   if left == 0 { return [] }
-  if is_open { return ["It still carries {counted(left, "apple")}."] }
+  if stage is not :finished { return ["It still carries {counted(left, "apple")}."] }
 
   offer = page.market.offer(limb.variety, left, page.orchard.trees[place.plot].apple_grams)
   outcome = if offer.profit() > 0 { "cleared" } else { "lost" }
@@ -279,7 +303,8 @@ fn picking(page: Page, place: Place, is_open: Bool) -> List<Text> {
   ]
 }
 
-fn sale_words(sale: Sale) -> Text {
-  "You picked {counted(sale.apples, "apple")} of {sale.grams_each} g, sold as {sale.grade().name} "
-    + "fruit at {sale.pence_per_kilo}p a kilo for {pounds(sale.takings())}, less {pounds(sale.wages())} in wages."
+fn sale_words(sale: Sale, month: Month) -> Text {
+  "You picked {counted(sale.apples, "apple")} of {sale.grams_each} g in {month.title}, sold as "
+    + "{sale.grade().name} fruit at {sale.pence_per_kilo}p a kilo for {pounds(sale.takings())}, "
+    + "less {pounds(sale.wages())} in wages."
 }

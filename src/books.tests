@@ -33,8 +33,8 @@ test "a limb's story runs from its buds to its sale" {
       The tree's sap suits 630 apples, and was shared among 900 until August's
       thinning left 630.
       You thinned 90 in August, too late for the next year's buds.
-      You picked 210 apples of 137 g, sold as table fruit at 42p a kilo for £12.08,
-      less £2.10 in wages.
+      You picked 210 apples of 137 g in October, sold as table fruit at 42p a kilo
+      for £12.08, less £2.10 in wages.
     """
 }
 

@@ -80,8 +80,11 @@ pub fn Tally.fruit_set(self) -> Int {
 pub fn Tally.midsummer_crop(self) -> Int {
   claim result == @blossoms - @unopened - @frosted - @unpollinated - @thinned_early
 
-  @thinned_late + @windfalls + @picked() + @hanging
+  @thinned_late + @picked_early + @autumn_crop()
 }
+
+// The apples that September's picking leaves, to share the last of the sap and meet any gale.
+pub fn Tally.autumn_crop(self) -> Int { @windfalls + @picked_late + @hanging }
 
 test "each blossom ends up in one column" {
   var tally = Tally.after_bloom(600, 25, 80)
