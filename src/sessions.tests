@@ -695,3 +695,17 @@ test "a story tells of August's thinning and September's picking in turn" {
   )
   expect story.contains("You picked 200 apples of 126 g in October,")
 }
+
+test "the books don't call a year kind until it has had its chance of a gale" {
+  var session = Session(2)
+  summary = session.hear("next october; pick all; next; next september; book")
+  expect summary.contains(" 1 frost 26,280") and summary.contains(" 2 kind so far ")
+  expect session.hear("book 2").contains("Weather: kind so far.")
+  expect session.hear("next; book").contains(" 2 gale ")
+}
+
+test "a year's frost is only its weather so far until October" {
+  var session = Session(2)
+  expect session.hear("next; book").contains(" 1 frost so far 26,280")
+  expect session.hear("next october; book").contains(" 1 frost 26,280")
+}
