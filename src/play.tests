@@ -8,6 +8,7 @@ import ./orchards { Orchard }
 import ./orders
 import ./screens
 import ./varieties { Variety }
+import ./weather
 
 // Plays a whole lease, and calls `inspect` at the end of each month's work. A test that calls this
 // runs both with and without hands, candles and hedges.
@@ -417,6 +418,41 @@ test "the reasons that a story gives for a limb's buds are true, and account for
       } else {
         expect number_after("It had ", story) == buds
       }
+    }
+  }
+}
+
+// What a year's weather should be called. Before October, the gale makes no difference.
+table weather_name(has_frost: Bool, has_gale: Bool, has_reached_october: Bool) -> Str {
+  false | _     | false => "kind so far"
+  true  | _     | false => "frost so far"
+  false | false | true  => "kind"
+  true  | false | true  => "frost"
+  false | true  | true  => "gale"
+  true  | true  | true  => "frost, gale"
+}
+
+test "in every month, the books say just what's known of each year's weather" {
+  var game = Game(each(0..6))
+  while not game.is_over() {
+    game.advance()
+    rows = books.summary(game).lines()
+    for year in 1..=game.year() {
+      if year == game.year() and game.month is :march { continue }
+
+      sky = weather.of_year(game.seed, year)
+      name = if sky.frost?.degrees == 9 {
+        "BLACK FROST"
+      } else {
+        weather_name(
+          sky.frost is not none,
+          sky.has_gale,
+          year < game.year() or game.month is :october,
+        )
+      }
+
+      expect books.year_page(game, year).lines()[0].contains("Weather: {name}.")
+      expect rows[year].contains("  {name}  ")
     }
   }
 }
