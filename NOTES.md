@@ -75,4 +75,6 @@ None.
   then hanging says how many September's picking left on the tree, before any gale, if it took any.
 - A half-grown limb's story says that its age halved its buds, and to how many. It names its tree's
   load only if that cost it more.
+- Until its October, the books call a year "kind so far" or "frost so far", whether or not a gale is
+  coming. The black frost's year is always "BLACK FROST".
 - In `book`, a number at the end is a year, and not a row.

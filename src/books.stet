@@ -42,7 +42,7 @@ pub fn summary(game: Game) -> Text {
   for page in pages {
     rows.push([
       "{page.year}",
-      weather_words(page.sky),
+      weather_words(page.sky, stage_of(game, page.year)),
       page.orchard.total(limb => limb.tally.fruit_set()).with_commas(),
       "{page.market.price_level()}%",
       pounds(page.profit()),
@@ -82,8 +82,12 @@ fn spending_words(spent: Spending) -> Text {
   ])
 }
 
-fn weather_words(sky: weather.Weather) -> Text {
+fn weather_words(sky: weather.Weather, stage: Stage) -> Text {
   if sky.frost == some(weather.black_frost) { return "BLACK FROST" }
+  if stage is :before_october {
+    return if sky.frost is none { "kind so far" } else { "frost so far" }
+  }
+
   if sky.frost is none {
     return if sky.has_gale { "gale" } else { "kind" }
   }
@@ -103,19 +107,21 @@ pub fn year_page(game: Game, year: Int) -> Text {
   if missing_page(pages, year) is some(apology) { return apology }
 
   page = pages[year - 1]
+  stage = stage_of(game, year)
   var rows: List<List<Text>> = [["Tree", "Bottom", "Middle", "Top"]]
   for plot, tree in page.orchard.trees {
     var row: List<Text> = [layout.plot_name(plot)]
     for level, limb in tree.limbs {
       weight = kilos(picked_grams(limb)).pad_start(8)
-      reason = verdict(page, Place { plot, level }, stage_of(game, year))
+      reason = verdict(page, Place { plot, level }, stage)
       row.push("{limb.variety.initial()}{weight} {reason}")
     }
 
     rows.push(row)
   }
 
-  heading = "Year {year}. Weather: {weather_words(page.sky)}. Prices: {page.market.price_level()}%."
+  heading =
+    "Year {year}. Weather: {weather_words(page.sky, stage)}. Prices: {page.market.price_level()}%."
   spending = paragraph("You spent {spending_words(page.spent)}.")
   "{heading}\n{columns(rows)}\n{spending}\nFor a tree's whole story, try: book B2 {year}"
 }
