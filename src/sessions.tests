@@ -709,3 +709,10 @@ test "a year's frost is only its weather so far until October" {
   expect session.hear("next; book").contains(" 1 frost so far 26,280")
   expect session.hear("next october; book").contains(" 1 frost 26,280")
 }
+
+test "the summer hint urges thinning only while some tree needs it" {
+  var session = Session(2)
+  expect session.say("next; thin all to 0; next october; pick all; next; next")
+    .ends_with("\nTry: thin C1, thin all, hire, or next.")
+  expect session.say("thin all; next").ends_with("\n\nNo tree needs thinning. Try: next.")
+}
