@@ -1,3 +1,6 @@
+import ./layout
+import ./orders
+
 // Everything that's announced to a player who does no work.
 fn idle_game_news() -> Text {
   var game = Game(1), told = welcome(1)
@@ -40,4 +43,64 @@ test "summer's hints offer hands, and the last June's promises no buds" {
   hint = advice_in(each(1, 12), each(games.Month.june, games.Month.august))
   expect hint.contains("£150.00, £300.00 and £450.00") and hint.contains("hire")
   expect advice_in(1, :june).contains("buds") and not advice_in(12, :june).contains("buds")
+}
+
+// Whether a plain `thin` would take any apples from that tree.
+fn would_thin(game: Game, plot: layout.Plot) -> Bool {
+  var tried = game
+  _ = orders.carry_out(
+    edit tried,
+    layout.all_places.filter(place => place.plot == plot),
+    :thin(none),
+  )
+  tried != game
+}
+
+fn expect_useful_summer_hint(game: Game) {
+  hint = advice(game)
+  if game.orchard.total(limb => limb.tally.hanging) == 0 {
+    expect hint == "The trees are bare. Try: next march."
+    return
+  }
+
+  var has_work = false
+  for plot in 0..20 {
+    if would_thin(game, plot) {
+      has_work = true
+    } else {
+      expect not hint.contains(layout.plot_name(plot))
+    }
+  }
+
+  if has_work {
+    expect hint.contains("Try: thin ") and hint.contains("hire")
+  } else {
+    expect hint == "No tree needs thinning. Try: next."
+  }
+}
+
+test "summer's hints offer thinning and hands just when they have work to do" {
+  var game = Game(each(0..8))
+  while not game.is_over() {
+    if game.month is :june | :august { expect_useful_summer_hint(game) }
+    _ = orders.carry_out(edit game, layout.all_places, :thin(none))
+    game.advance()
+  }
+}
+
+test "one apple more than a comfortable crop is work to do, though the map rounds it to 100%" {
+  var game = Game(2)
+  game.advance()
+  for level in 0..3 { game.work(layout.Place { plot: 2, level }, :thin(0)) }
+  while game.year() < 2 or game.month is not :june { game.advance() }
+
+  // C1 suits 540 apples, and is now the only tree with a crop to speak of.
+  extra = each(0, 1)
+  for level, keep in [180, 180, 180 + extra] {
+    game.work(layout.Place { plot: 2, level }, :thin(keep))
+  }
+
+  game.advance()
+  expect_useful_summer_hint(game)
+  expect advice(game).contains("thin C1") == (extra == 1)
 }
