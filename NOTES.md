@@ -43,7 +43,9 @@ None.
   that year, half in the next, and is then grown. Grafts always take.
 - Buds and apple size follow the whole tree's load, and not the limb's.
 - June and August have 80 hours each, and 40 more for each hand hired that month. An hour thins up to
-  50 apples from one limb. Hands can be hired with nothing to thin, though no hint then offers them.
+  50 apples from one limb. Hands can be hired with nothing to thin.
+- Summer's hint offers thinning and hands only if some tree has more than a comfortable crop, even by
+  one apple, and names the most loaded. Otherwise it says that none needs thinning, or that all are bare.
 - Candles belong to the tree, so they stay, and stay paid for, if its limbs are then grafted. The map
   marks them until that year ends.
 - A hedge is young in the year that it's planted and the next, so year 10 is the last for planting.

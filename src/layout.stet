@@ -21,6 +21,7 @@ pub const all_places: List<Place> = List.filled_by(tree_count * limbs_per_tree, 
   Place { plot: index / limbs_per_tree, level: index % limbs_per_tree }
 })
 
+pub const all_plots: List<Plot> = List.filled_by(tree_count, plot => plot)
 pub const all_rows: [Row; rows] = [0, 1, 2, 3]
 
 pub proof fn every_limb_is_listed() {

@@ -1,6 +1,7 @@
 // What the player is told at the start of the game, of each month, and at the end.
 import ./books
 import ./games { Game, good_year_kilos, good_years_to_restore }
+import ./layout
 import ./screens
 import ./weather
 import ./wording { counted, listed, paragraph, pounds, saved }
@@ -45,9 +46,9 @@ fn advice(game: Game) -> Text {
     :march => spring_advice(game)
     _ if game.orchard.total(limb => limb.tally.hanging) == 0 =>
       "The trees are bare. Try: next march."
-    :june if game.year() == games.lease_years => "Thin now, for bigger apples. {summer_advice()}"
-    :june => "Thin now, for bigger apples and for buds next year. {summer_advice()}"
-    :august => "Thinning now only helps the apples' size. {summer_advice()}"
+    :june if game.year() == games.lease_years => summer_advice(game, "Thin now, for bigger apples.")
+    :june => summer_advice(game, "Thin now, for bigger apples and for buds next year.")
+    :august => summer_advice(game, "Thinning now only helps the apples' size.")
     :september => "Apples left until October grow heavier, but risk a gale, most of all on the "
       + "ridge. Try: pick 1, pick all, or next."
     :october => "What you leave now is lost. Try: pick all, and then next."
@@ -78,10 +79,11 @@ fn spring_advice(game: Game) -> Text {
   "{prices.join(" ")}\nTry: {tries.join(", ")}, or next."
 }
 
-fn summer_advice() -> Text {
+fn summer_advice(game: Game, why_thin: Str) -> Text {
+  plot = game.orchard.most_overloaded() else return "No tree needs thinning. Try: next."
   prices = listed(games.hand_pence.map(pence => pounds(pence)))
-  "Hands add {games.hand_hours} hours each, for {prices} in turn.\n"
-    + "Try: thin B2, thin all, hire, or next."
+  "{why_thin} Hands add {games.hand_hours} hours each, for {prices} in turn.\n"
+    + "Try: thin {layout.plot_name(plot)}, thin all, hire, or next."
 }
 
 fn last_harvest(game: Game) -> Text {

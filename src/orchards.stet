@@ -1,6 +1,6 @@
 // The twenty trees together, and the pollen that passes between them.
 import random
-import ./layout { Level, Place, Plot, all_places, tree_count }
+import ./layout { Level, Place, Plot, all_places, all_plots, tree_count }
 import ./market { Sale }
 import ./rules/buying
 import ./rules/jobs
@@ -58,6 +58,12 @@ pub fn Orchard.has_candles(self) -> Bool { @trees.any(tree => tree.has_candles) 
 
 pub fn Orchard.total(self, measure: fn(Limb) -> Int) -> Int {
   @trees.sum(tree => tree.limbs.sum(measure))
+}
+
+// The tree with the heaviest load, of those that have more than a comfortable crop.
+pub fn Orchard.most_overloaded(self) -> Plot? {
+  overloaded = all_plots.filter(plot => @trees[plot].hanging() > @trees[plot].strength)
+  overloaded.max_by(plot => @trees[plot].load_of(@trees[plot].hanging()))
 }
 
 pub fn Orchard.sales(self) -> List<Sale> {
