@@ -84,16 +84,16 @@ fn pollen_warnings(before: Orchard, after: Orchard, grafted: [Place]) -> List<Te
   })
 
   var warnings = List<Text>()
-  if not lonely.is_empty() {
-    warnings.push("As things stand, no pollen will reach {labels(lonely)}.")
-  }
-
   if not lasting.is_empty() {
     warnings.push("That leaves {trees_or_limbs(lasting)} with no pollen, and the loss lasts.")
   }
 
   if not passing.is_empty() {
     warnings.push("That leaves {trees_or_limbs(passing)} with no pollen for this year only.")
+  }
+
+  if not lonely.is_empty() {
+    warnings.push("As things stand, no pollen will reach {labels(lonely)}.")
   }
 
   warnings

@@ -633,6 +633,14 @@ test "a graft names the tree that it leaves without pollen for a year" {
     .contains("next year. That leaves B1 with no pollen for this year only. == March")
 }
 
+test "a new graft has no use for this year's pollen, but is named if its loss lasts" {
+  var session = Session(2)
+  expect session.hear("graft B1.3 cox; graft C1 grieve")
+    .contains("next year. That leaves B1.1 and B1.2 with no pollen for this year only. == March")
+  expect session.hear("undo; graft C1 laxton")
+    .contains("next year. That leaves B1 with no pollen, and the loss lasts. As things stand, no")
+}
+
 test "a graft that takes no limb's last pollen has no warning" {
   var session = Session(2)
   expect session.say("graft D1.3 A2.3 grieve") == """
