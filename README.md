@@ -26,6 +26,10 @@ What you spend comes off your score:
 | `candles LIMBS` | £10 a tree | That spring's frost is 2°C milder on the whole tree. They're spent even if no frost comes, and do nothing against the black frost. |
 | `hedge ROWS` | £120 and 5 hours a row | From the year after next, a gale takes half its usual share in that row. Year 10 is the last for planting. |
 
+A graft's reply warns you if it leaves other limbs with no pollen. It says whether that's for this
+year only, as `look` shows it, or lasts, as `pollen` does. The graft is made all the same, and you
+can `undo` it until you leave March.
+
 The map marks candles with `*`, a young hedge with `h` and a grown one with `H`. The news and each
 limb's story say what they saved, and the books say what you spent.
 
@@ -84,6 +88,7 @@ are only tested.
   nothing. Otherwise it's carried out, on that limb alone, for its hours and its price.
 - Thinning brings a limb down to the number asked for, or as near as the hours left allow. It counts
   as early in June, and as late in August.
+- A picking is written down under the month that it was made in.
 - A limb keeps its variety until that same limb is grafted.
 - Working out a job, a purchase or a passing month can't crash the game.
 
@@ -155,6 +160,8 @@ its dice for the weather, and its formula for the exact number of buds, within t
 - The reason that `undo` gives when it can't go back, and October's warning about hanging fruit.
 - All that the screens and books print, including which trees they name as a limb's pollinators, and
   the totals that were spent and saved.
+- That the reasons in a limb's story account for its buds and its apples' weight.
+- Which limbs a graft's reply says are left without pollen, and when a hint offers thinning or hands.
 - That a game with no hands, candles or hedges has the crops and cash that it had before they were
   for sale.
 - A year's weight of eating apples, and when the orchard counts as restored.
