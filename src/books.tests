@@ -1,11 +1,8 @@
+import ./helpers { b2_top, limbs_of, place_of }
 import ./varieties { Variety }
 
-const a1_bottom = Place { plot: 0, level: 0 }
-const b2_top = Place { plot: 6, level: 2 }
-const e4_bottom = Place { plot: 19, level: 0 }
-
 fn Game.work_on_b2(edit self, job: games.Job) {
-  for level in 0..3 { @work(Place { plot: 6, level }, job) }
+  for place in limbs_of("B2") { @work(place, job) }
 }
 
 // B2 is thinned, partly too late, in year 1. Year 2 has a gale, and year 3 the black frost.
@@ -40,8 +37,8 @@ test "a limb's story runs from its buds to its sale" {
 
 test "each cause of a poor yield is named" {
   game = three_years()
-  expect stories(game, [a1_bottom], 1).contains("no variety that suits it flowered in reach")
-  expect stories(game, [e4_bottom], 1).contains("of 83 g. Picking would have lost £0.42.")
+  expect stories(game, [place_of("A1.1")], 1).contains("no variety that suits it flowered in reach")
+  expect stories(game, [place_of("E4.1")], 1).contains("of 83 g. Picking would have lost £0.42.")
   expect stories(game, [b2_top], 2).contains("a load of 142%.")
   expect stories(game, [b2_top], 2).contains("The gale brought down 48.")
   expect stories(game, [b2_top], none).contains("The frost of May 19 killed 468.")
@@ -83,8 +80,8 @@ test "a page that isn't written yet is refused" {
 
 test "the accounts add up, even if one limb is grafted twice in a month" {
   var game = Game(2)
-  game.work(a1_bottom, :graft(:cox))
-  game.work(a1_bottom, :graft(:grieve))
+  game.work(place_of("A1.1"), :graft(:cox))
+  game.work(place_of("A1.1"), :graft(:grieve))
   game.advance()
   game.work_on_b2(:thin(210))
   while game.month is not :september { game.advance() }
@@ -108,20 +105,20 @@ fn june_after_grafting(seed: Int, place: Place, variety: Variety) -> Game {
 test "a partner that flowered too thinly for the bees is named" {
   // The Ashmead has 9 blossoms. The Cox has 10, of which the frost leaves 8.
   (seed, partner) = each((13, Variety.ashmead), (11, Variety.cox))
-  game = june_after_grafting(seed, Place { plot: 14, level: 0 }, partner)
-  expect stories(game, [Place { plot: 9, level: 0 }], 2)
+  game = june_after_grafting(seed, place_of("E3.1"), partner)
+  expect stories(game, [place_of("E2.1")], 2)
     .contains("None set, as {partner.title} (E3) had too little live blossom for the bees")
 }
 
 test "apples that were left to rot aren't put down to the frost" {
   var game = Game(0)
   while game.year() < 2 { game.advance() }
-  expect stories(game, [Place { plot: 10, level: 0 }], 1).contains("You left 210 apples")
+  expect stories(game, [place_of("A3.1")], 1).contains("You left 210 apples")
   expect year_page(game, 1).contains("A3    B  0.0 kg unpicked")
 }
 
 test "a limb that had a little pollen isn't marked as having none" {
-  place = Place { plot: 14, level: 0 }
+  place = place_of("E3.1")
   game = june_after_grafting(13, place, :russet)
   expect stories(game, [place], 2).contains("It had pollen on 1 of its 8 days")
   expect year_page(game, 2).contains("E3    R  0.0 kg frosted")
@@ -130,7 +127,7 @@ test "a limb that had a little pollen isn't marked as having none" {
 test "a story tells of the sap that August's thinning freed on the tree's other limbs" {
   var game = Game(2)
   while game.month is not :august { game.advance() }
-  for level in 0..2 { game.work(Place { plot: 6, level }, :thin(0)) }
+  for label in ["B2.1", "B2.2"] { game.work(place_of(label), :thin(0)) }
   game.advance()
   game.work(b2_top, :pick)
   told = stories(game, [b2_top], 1).words().list().join(" ")
@@ -142,7 +139,7 @@ fn unwrapped(text: Str) -> Text { text.words().list().join(" ") }
 
 test "a year's page has its own spending, and the totals count March's at once" {
   var game = Game(2)
-  game.work(a1_bottom, :graft(:cox))
+  game.work(place_of("A1.1"), :graft(:cox))
   expect unwrapped(summary(game)).contains("spent £30.00 on grafts")
 
   while game.year() < 2 { game.advance() }

@@ -1,10 +1,10 @@
+import ./helpers { b2_top, plot_of }
+
 fn typed(line: Str) -> Command { parse(line, Orchard(1)) }
 
 fn labels(names: Str) -> Text {
   parse_limbs(names.words().list(), Orchard(1)).map(place => place.label()).join(" ")
 }
-
-const b2_top = Place { plot: 6, level: 2 }
 
 expect typed("  Graft B2.3 COX ") == :work([b2_top], :graft(:cox))
 expect typed("thin b2.3") == :work([b2_top], :thin(none))
@@ -67,5 +67,5 @@ expect typed("look") == :show(:map) and typed("look b2.3") == :show(:look([b2_to
 expect typed("book") == :book(:summary) and typed("book 3") == :book(:year(3))
 expect typed("book b2.3 3") == :book(:limbs([b2_top], 3))
 expect typed("hire") == :buy([:hand]) and typed("Hire 3") == :buy([:hand, :hand, :hand])
-expect typed("candles c4.2 b2 c4.1") == :buy([:candles(17), :candles(6)])
+expect typed("candles c4.2 b2 c4.1") == :buy([:candles(plot_of("C4")), :candles(plot_of("B2"))])
 expect typed("hedge 3, 3 ALL") == :buy([:hedge(2), :hedge(0), :hedge(1), :hedge(3)])

@@ -1,5 +1,4 @@
-const b2_top = Place { plot: 6, level: 2 }
-const b2: List<Place> = all_places.filter(place => place.plot == 6)
+import ./helpers { b2_top, limbs_of, plot_of }
 
 fn game_in(month: Month, seed: Int = 1) -> Game {
   var game = Game(seed)
@@ -52,13 +51,13 @@ test "thinning stops when the hours run out" {
 fn after_thinning(month: Month?) -> (Int, Int) {
   var game = game_in(month else :june)
   if month is not none {
-    for place in b2 { game.work(place, :thin(200)) }
+    for place in limbs_of("B2") { game.work(place, :thin(200)) }
   }
 
   while game.month != :september { game.advance() }
-  grams = game.orchard.trees[6].apple_grams
+  grams = game.orchard.trees[plot_of("B2")].apple_grams
   game.finish_year()
-  (grams, game.orchard.trees[6].blossoms())
+  (grams, game.orchard.trees[plot_of("B2")].blossoms())
 }
 
 test "thinning in August helps the apples' size, but only June's helps the buds" {
@@ -69,7 +68,7 @@ test "thinning in August helps the apples' size, but only June's helps the buds"
 
 test "a limb is paid for once" {
   var game = game_in(:june)
-  for place in b2 { game.work(place, :thin(200)) }
+  for place in limbs_of("B2") { game.work(place, :thin(200)) }
   while game.month != :september { game.advance() }
   profit = game.offer(b2_top).profit()
   game.work(b2_top, :pick)
@@ -94,7 +93,7 @@ test "the black frost can come in any of its years, whatever the first map shows
   for seed in 0..300 {
     for year in 3..=5 {
       if weather.of_year(seed, year).frost == some(weather.black_frost) {
-        pairs.add((Game(seed).orchard.trees[0].strength, year))
+        pairs.add((Game(seed).orchard.trees[plot_of("A1")].strength, year))
       }
     }
   }
@@ -139,6 +138,11 @@ test "a good year takes 1,300 kg, and one apple less won't do" {
 
   expect page.is_good()
 
-  page.orchard.trees[0].limbs[0].sale = Sale { apples: 499, grams_each: 130, pence_per_kilo: 50 }
+  page.orchard.trees[plot_of("A1")].limbs[0].sale = Sale {
+    apples: 499,
+    grams_each: 130,
+    pence_per_kilo: 50,
+  }
+
   expect not page.is_good()
 }

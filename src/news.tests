@@ -1,4 +1,4 @@
-import ./layout
+import ./helpers { limbs_of }
 import ./orders
 
 // Everything that's announced to a player who does no work.
@@ -91,14 +91,12 @@ test "summer's hints offer thinning and hands just when they have work to do" {
 test "one apple more than a comfortable crop is work to do, though the map rounds it to 100%" {
   var game = Game(2)
   game.advance()
-  for level in 0..3 { game.work(layout.Place { plot: 2, level }, :thin(0)) }
+  for place in limbs_of("C1") { game.work(place, :thin(0)) }
   while game.year() < 2 or game.month is not :june { game.advance() }
 
   // C1 suits 540 apples, and is now the only tree with a crop to speak of.
   extra = each(0, 1)
-  for level, keep in [180, 180, 180 + extra] {
-    game.work(layout.Place { plot: 2, level }, :thin(keep))
-  }
+  for level, keep in [180, 180, 180 + extra] { game.work(limbs_of("C1")[level], :thin(keep)) }
 
   game.advance()
   expect_useful_summer_hint(game)

@@ -1,3 +1,5 @@
+import ./helpers { plot_of }
+
 const kind = Weather {}
 
 fn all_of(variety: Variety) -> Orchard {
@@ -15,32 +17,33 @@ test "an orchard of one variety sets nothing" (variety: Variety) {
 
 test "one pollinator serves only the trees around it" {
   var orchard = all_of(:bramley)
-  orchard.trees[4] = Tree(:miller, 600)
+  orchard.trees[plot_of("E1")] = Tree(:miller, 600)
   expect orchard.after_bloom(kind).bearing_trees() == "D1 D2 E2"
-  expect orchard.donors(3, :bramley, kind).map(donor => donor.label()) == ["E1.1", "E1.2", "E1.3"]
+  expect orchard.donors(plot_of("D1"), :bramley, kind).map(donor => donor.label())
+    == ["E1.1", "E1.2", "E1.3"]
 }
 
 test "the set follows the days that two varieties share" {
   (partner, cover) = each((Variety.grieve, 75), (Variety.miller, 12), (Variety.cox, 0))
-  expect all_of(partner).pollen_cover(0, :russet, kind) == cover
+  expect all_of(partner).pollen_cover(plot_of("A1"), :russet, kind) == cover
 }
 
 test "a frozen limb gives no more pollen" {
   var orchard = all_of(:ashmead)
-  orchard.trees[19].limbs[0] = Tree(:miller, 600).limbs[0]
-  expect orchard.pollen_days(19, :ashmead, kind) == 3
-  expect orchard.pollen_days(19, :ashmead, Weather {
+  orchard.trees[plot_of("E4")].limbs[0] = Tree(:miller, 600).limbs[0]
+  expect orchard.pollen_days(plot_of("E4"), :ashmead, kind) == 3
+  expect orchard.pollen_days(plot_of("E4"), :ashmead, Weather {
     frost: weather.Frost { night: 12, degrees: 4 },
   }) == 0
 }
 
 test "blossom that candles saved gives pollen to the trees around" {
   var orchard = all_of(:ashmead)
-  orchard.trees[19].limbs[0] = Tree(:miller, 600).limbs[0]
+  orchard.trees[plot_of("E4")].limbs[0] = Tree(:miller, 600).limbs[0]
   frosty = Weather { frost: weather.Frost { night: 12, degrees: 4 } }
   expect orchard.after_bloom(frosty).bearing_trees() == ""
 
-  orchard.trees[19].has_candles = true
+  orchard.trees[plot_of("E4")].has_candles = true
   expect orchard.after_bloom(frosty).bearing_trees() == "D3 E3 D4 E4"
 }
 
@@ -51,12 +54,13 @@ test "three of the old trees are barren for want of pollen" (seed: Int) {
 
 test "one black frost puts staggered trees in step" {
   var orchard = Orchard(1).after_bloom(kind)
-  for edit tree in orchard.trees[10..] {
+  for edit tree in orchard.trees[plot_of("A3")..] {
     for edit limb in tree.limbs { limb.tally.remove(limb.tally.hanging, :thinned_early) }
   }
 
   orchard.pass_winter()
-  expect (orchard.trees[6].blossoms(), orchard.trees[16].blossoms()) == (72, 1800)
+  expect (orchard.trees[plot_of("B2")].blossoms(), orchard.trees[plot_of("B4")].blossoms())
+    == (72, 1800)
 
   orchard = orchard.after_bloom(Weather { frost: weather.black_frost })
   orchard.pass_winter()

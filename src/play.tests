@@ -2,6 +2,7 @@
 import random
 import ./books
 import ./games { Game, Job, Page, Purchase }
+import ./helpers { place_of }
 import ./layout { Place, all_places }
 import ./news
 import ./orchards { Orchard }
@@ -172,8 +173,8 @@ test "every screen fits in 80 columns, in every month" {
 // they give or get the very little pollen that random play seldom meets.
 fn play_to_a_thin_bloom(seed: Int, variety: Variety) -> Game {
   var game = Game(seed)
-  for plot in [14, 15] {
-    game.work(Place { plot, level: 0 }, :graft(variety)) catch :same_variety {}
+  for label in ["E3.1", "A4.1"] {
+    game.work(place_of(label), :graft(variety)) catch :same_variety {}
   }
 
   while game.year() < 2 or game.month is :march { game.advance() }

@@ -1,6 +1,8 @@
+import ./helpers { limbs_of, place_of, plot_of }
+
 test "the map shows each limb's variety and each tree's load" {
   var game = Game(1)
-  game.work(layout.Place { plot: 4, level: 2 }, :graft(:grieve))
+  game.work(place_of("E1.3"), :graft(:grieve))
   expect status(game) == "== March, year 1 of 12: £120.00, 25 hours left =="
   expect map(game).lines()[1].contains("BBG")
 
@@ -12,10 +14,10 @@ test "the pollen map counts on a graft before it flowers, but this year's outloo
   var game = Game(1)
   expect pollen(game.orchard, none).lines()[2].ends_with("BBB   0%")
 
-  game.work(Place { plot: 4, level: 2 }, :graft(:grieve))
+  game.work(place_of("E1.3"), :graft(:grieve))
   expect pollen(game.orchard, none).lines()[2].ends_with("BBB  87%")
   expect pollen(game.orchard, :russet).lines()[2].ends_with("BBB  75%")
-  expect look(game, [Place { plot: 9, level: 0 }]).ends_with(" 0 of 8")
+  expect look(game, [place_of("E2.1")]).ends_with(" 0 of 8")
 }
 
 test "the catalog draws each bloom under its days" {
@@ -34,7 +36,7 @@ test "the market gives only an outlook until the blossom is over" {
 test "the pollen map doesn't count on the limb that a graft would replace" {
   var game = Game(2)
   for level, variety in [Variety.russet, Variety.cox, Variety.ashmead] {
-    game.work(Place { plot: 4, level }, :graft(variety))
+    game.work(limbs_of("E1")[level], :graft(variety))
   }
 
   // It takes all three to cover Grieve's 14 days. Without the Ashmead, 12 are left.
@@ -44,16 +46,16 @@ test "the pollen map doesn't count on the limb that a graft would replace" {
 // Only Bramleys stand around E1, so all its pollen comes from its own limbs.
 test "the pollen map shows what the best graft on a tree really gets" {
   var orchard = Orchard(1)
-  orchard.trees[4].graft(0, each(Variety.all))
-  orchard.trees[4].graft(1, each(Variety.all))
-  orchard.trees[4].graft(2, each(Variety.all))
+  orchard.trees[plot_of("E1")].graft(0, each(Variety.all))
+  orchard.trees[plot_of("E1")].graft(1, each(Variety.all))
+  orchard.trees[plot_of("E1")].graft(2, each(Variety.all))
   for scion in Variety.all {
     var best = 0
     for level in 0..3 {
       var later = copy orchard
-      later.trees[4].graft(level, scion)
+      later.trees[plot_of("E1")].graft(level, scion)
       later.pass_winter()
-      best = max(best, later.pollen_cover(4, scion, Weather {}))
+      best = max(best, later.pollen_cover(plot_of("E1"), scion, Weather {}))
     }
 
     expect pollen(orchard, scion).lines()[1].ends_with(" {best}%")
@@ -63,7 +65,7 @@ test "the pollen map shows what the best graft on a tree really gets" {
 test "the map marks this spring's candles, and hedges as they grow" {
   var game = Game(0)
   game.buy(:hedge(0))
-  game.buy(:candles(17))
+  game.buy(:candles(plot_of("C4")))
   expect map(game) == """
          A              B              C              D              E
     1 h  LLL 285% ==##  LLL 272% ==##  MMM 352% ==##  BBB 315% ==##  BBB 272% ==##

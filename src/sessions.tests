@@ -1,4 +1,5 @@
 import random
+import ./helpers { limbs_of, plot_of }
 import ./varieties { Count, Variety }
 
 // Types each of the lines between semicolons, and returns the last reply.
@@ -55,7 +56,7 @@ test "the first graft that's suggested gets pollen, and wakes the barren corner"
   expect not session.say("graft D1.3 grieve").contains("no pollen")
   expect session.say("next").contains("A frost of -3°C on May 3 did no harm.")
   _ = session.say("next october; pick all; next june")
-  expect session.game.orchard.trees[4].hanging() > 0
+  expect session.game.orchard.trees[plot_of("E1")].hanging() > 0
 }
 
 test "limbs that needed nothing are mentioned only if no others were worked" {
@@ -67,7 +68,7 @@ test "limbs that needed nothing are mentioned only if no others were worked" {
 test "a limb is thinned to the number that's typed, and that's early only in June" {
   var session = Session(2)
   _ = session.say("next; thin b2.3 to 301; next; thin b2.3 to 150")
-  tally = session.game.orchard.trees[6].limbs[2].tally
+  tally = session.game.orchard.trees[plot_of("B2")].limbs[2].tally
   expect (tally.thinned_early, tally.thinned_late, tally.hanging) == (179, 151, 150)
   expect session.game.hours == 76
 }
@@ -176,7 +177,7 @@ test "a hand hired in June thins in time for the buds" {
   expect session.say("next").starts_with("== August, year 1 of 12: £0.00, 80 hours left ==")
 
   session.idle_until(2, :march)
-  expect session.game.orchard.trees[14].limbs.all(limb => limb.tally.blossoms == 270)
+  expect session.game.orchard.trees[plot_of("E3")].limbs.all(limb => limb.tally.blossoms == 270)
 }
 
 test "a hand hired in August is too late for the buds" {
@@ -185,7 +186,7 @@ test "a hand hired in August is too late for the buds" {
   expect session.pence_and_hours() == (0, 0)
 
   session.idle_until(2, :march)
-  expect session.game.orchard.trees[14].limbs.all(limb => limb.tally.blossoms == 24)
+  expect session.game.orchard.trees[plot_of("E3")].limbs.all(limb => limb.tally.blossoms == 24)
 }
 
 test "undo takes back a hand, with the hours and the higher price of the next" {
@@ -213,8 +214,7 @@ test "a month has three hands, each dearer than the last, and their unused hours
 
 // The apples on each of a tree's limbs, bottom to top.
 fn Session.apples_on(self, tree: Str) -> List<Int> {
-  places = layout.all_places.filter(place => layout.plot_name(place.plot) == tree)
-  places.map(place => Int(@game.orchard.limb(place).tally.hanging))
+  limbs_of(tree).map(place => Int(@game.orchard.limb(place).tally.hanging))
 }
 
 test "candles are paid for once a tree, and shelter that tree alone, for one spring" {
@@ -246,7 +246,7 @@ test "an order for candles goes as far as the cash, past any tree that has no bu
 test "grafting a tree gives no refund for its candles" {
   var session = Session(0)
   _ = session.say("candles B4; graft B4 cox")
-  expect session.game.pence == 5000 and session.game.orchard.trees[16].has_candles
+  expect session.game.pence == 5000 and session.game.orchard.trees[plot_of("B4")].has_candles
 }
 
 test "candles do nothing against the black frost" {
@@ -429,7 +429,7 @@ test "undo takes back a next that was typed too soon, in time for the buds" {
 }
 
 fn Session.load_on_b2(self) -> Int {
-  tree = @game.orchard.trees[6]
+  tree = @game.orchard.trees[plot_of("B2")]
   tree.load_of(tree.hanging())
 }
 
@@ -469,7 +469,7 @@ test "an August that was undone leaves no trace in the buds or the books" {
   var session = Session(2)
   expect session.say("next; next; thin B2; undo; undo; thin B2; next october; pick all; next")
     .starts_with("== March, year 2 of 12: £203.88,")
-  expect session.game.orchard.trees[6].limbs.all(limb => limb.tally.blossoms == 252)
+  expect session.game.orchard.trees[plot_of("B2")].limbs.all(limb => limb.tally.blossoms == 252)
 
   story = session.hear("book B2.1")
   expect story.contains("You thinned 270 in June") and story.contains("picked 210 apples of 150 g")
