@@ -1,4 +1,4 @@
-import ./helpers { b2_top, limbs_of, place_of }
+import ./helpers { advance_to, b2_top, game_at, june_after_grafting, limbs_of, place_of, unwrapped }
 import ./varieties { Variety }
 
 fn Game.work_on_b2(edit self, job: games.Job) {
@@ -12,11 +12,12 @@ fn three_years() -> Game {
   game.work_on_b2(:thin(300))
   game.advance()
   game.work_on_b2(:thin(210))
-  while game.year() < 3 or game.month is :march {
-    if game.month is :october { game.work_on_b2(:pick) }
-    game.advance()
+  for year in [1, 2] {
+    advance_to(edit game, year, :october)
+    game.work_on_b2(:pick)
   }
 
+  advance_to(edit game, 3, :june)
   game
 }
 
@@ -57,7 +58,7 @@ test "a year's page gives each limb's main reason" {
 test "grafting a limb doesn't rewrite its past" {
   var game = three_years()
   before = stories(game, [b2_top], 1)
-  while game.month is not :march { game.advance() }
+  advance_to(edit game, 4, :march)
   game.work(b2_top, :graft(:cox))
   game.advance()
   expect stories(game, [b2_top], 1) == before
@@ -84,65 +85,50 @@ test "the accounts add up, even if one limb is grafted twice in a month" {
   game.work(place_of("A1.1"), :graft(:grieve))
   game.advance()
   game.work_on_b2(:thin(210))
-  while game.month is not :september { game.advance() }
+  advance_to(edit game, 1, :september)
   game.work(b2_top, :pick)  // 210 apples of 135 g at 42p a kilo is £11.90, less £2.10.
-  expect summary(game)
-    .replace("\n", " ")
-    .ends_with(
-      "You began with £150.00, cleared £9.80 and spent £60.00 on grafts, £0.00 on hands, "
-        + "£0.00 on candles and £0.00 on hedges, which leaves £99.80."
-    )
-}
-
-// The June in which a graft that was made in year 1 first flowers.
-fn june_after_grafting(seed: Int, place: Place, variety: Variety) -> Game {
-  var game = Game(seed)
-  game.work(place, :graft(variety))
-  while game.year() < 2 or game.month is :march { game.advance() }
-  game
+  expect unwrapped(summary(game)).ends_with(
+    "You began with £150.00, cleared £9.80 and spent £60.00 on grafts, £0.00 on hands, "
+      + "£0.00 on candles and £0.00 on hedges, which leaves £99.80."
+  )
 }
 
 test "a partner that flowered too thinly for the bees is named" {
   // The Ashmead has 9 blossoms. The Cox has 10, of which the frost leaves 8.
   (seed, partner) = each((13, Variety.ashmead), (11, Variety.cox))
-  game = june_after_grafting(seed, place_of("E3.1"), partner)
+  game = june_after_grafting(seed, ["E3.1"], partner)
   expect stories(game, [place_of("E2.1")], 2)
     .contains("None set, as {partner.title} (E3) had too little live blossom for the bees")
 }
 
 test "apples that were left to rot aren't put down to the frost" {
-  var game = Game(0)
-  while game.year() < 2 { game.advance() }
+  game = game_at(0, year: 2, month: :march)
   expect stories(game, [place_of("A3.1")], 1).contains("You left 210 apples")
   expect year_page(game, 1).contains("A3    B  0.0 kg unpicked")
 }
 
 test "a limb that had a little pollen isn't marked as having none" {
-  place = place_of("E3.1")
-  game = june_after_grafting(13, place, :russet)
-  expect stories(game, [place], 2).contains("It had pollen on 1 of its 8 days")
+  game = june_after_grafting(13, ["E3.1"], :russet)
+  expect stories(game, [place_of("E3.1")], 2).contains("It had pollen on 1 of its 8 days")
   expect year_page(game, 2).contains("E3    R  0.0 kg frosted")
 }
 
 test "a story tells of the sap that August's thinning freed on the tree's other limbs" {
-  var game = Game(2)
-  while game.month is not :august { game.advance() }
+  var game = game_at(2, year: 1, month: :august)
   for label in ["B2.1", "B2.2"] { game.work(place_of(label), :thin(0)) }
   game.advance()
   game.work(b2_top, :pick)
-  told = stories(game, [b2_top], 1).words().list().join(" ")
+  told = unwrapped(stories(game, [b2_top], 1))
   expect told.contains("480 apples of 115 g")  // They're 81 g if the other limbs are left alone.
   expect told.contains("was shared among 1,440 until August's thinning left 480.")
 }
-
-fn unwrapped(text: Str) -> Text { text.words().list().join(" ") }
 
 test "a year's page has its own spending, and the totals count March's at once" {
   var game = Game(2)
   game.work(place_of("A1.1"), :graft(:cox))
   expect unwrapped(summary(game)).contains("spent £30.00 on grafts")
 
-  while game.year() < 2 { game.advance() }
+  advance_to(edit game, 2, :march)
   game.work_on_b2(:graft(:cox))
   expect unwrapped(summary(game)).contains("spent £120.00 on grafts")
 

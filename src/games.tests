@@ -1,20 +1,9 @@
-import ./helpers { b2_top, limbs_of, plot_of }
-
-fn game_in(month: Month, seed: Int = 1) -> Game {
-  var game = Game(seed)
-  while game.month != month { game.advance() }
-  game
-}
-
-fn Game.finish_year(edit self) {
-  @advance()
-  while @month != :march { @advance() }
-}
+import ./helpers { advance_to, b2_top, game_at, limbs_of, plot_of }
 
 test "each job has its months" {
   (month, job) =
     each((Month.june, Job.graft(:cox)), (Month.september, Job.thin(0)), (Month.august, Job.pick))
-  var game = game_in(month)
+  var game = game_at(1, year: 1, month: month)
   expect game.work(b2_top, job) fails :wrong_month
 }
 
@@ -41,7 +30,7 @@ test "March has the hours for six grafts" {
 }
 
 test "thinning stops when the hours run out" {
-  var game = Game { ..game_in(:june), hours: 2 }
+  var game = Game { ..game_at(1, year: 1, month: :june), hours: 2 }
   game.work(b2_top, :thin(0))
   expect game.orchard.limb(b2_top).tally.thinned_early == 100
   expect game.work(b2_top, :thin(0)) fails :no_hours
@@ -49,14 +38,14 @@ test "thinning stops when the hours run out" {
 
 // B2's apple weight in September, and its blossoms next spring.
 fn after_thinning(month: Month?) -> (Int, Int) {
-  var game = game_in(month else :june)
+  var game = game_at(1, year: 1, month: month else :june)
   if month is not none {
     for place in limbs_of("B2") { game.work(place, :thin(200)) }
   }
 
-  while game.month != :september { game.advance() }
+  advance_to(edit game, 1, :september)
   grams = game.orchard.trees[plot_of("B2")].apple_grams
-  game.finish_year()
+  advance_to(edit game, 2, :march)
   (grams, game.orchard.trees[plot_of("B2")].blossoms())
 }
 
@@ -67,9 +56,9 @@ test "thinning in August helps the apples' size, but only June's helps the buds"
 }
 
 test "a limb is paid for once" {
-  var game = game_in(:june)
+  var game = game_at(1, year: 1, month: :june)
   for place in limbs_of("B2") { game.work(place, :thin(200)) }
-  while game.month != :september { game.advance() }
+  advance_to(edit game, 1, :september)
   profit = game.offer(b2_top).profit()
   game.work(b2_top, :pick)
   expect game.pence == 15_000 + profit
@@ -78,12 +67,12 @@ test "a limb is paid for once" {
 
 test "the weather is hidden until it has happened" (seed: Int) {
   expect Game(seed).open_page().sky == Weather {}
-  expect not game_in(:september, seed).open_page().sky.has_gale
+  expect not game_at(seed, year: 1, month: :september).open_page().sky.has_gale
 }
 
 test "the lease runs for twelve years" {
   var game = Game(1)
-  while not game.is_over() { game.finish_year() }
+  while not game.is_over() { game.advance() }
   expect game.pages.map(page => page.year) == [1, 2, 3, 4, 5, 6, 7, 8, 9, 10, 11, 12]
   expect game.restored_in() is none
 }
@@ -138,11 +127,7 @@ test "a good year takes 1,300 kg, and one apple less won't do" {
 
   expect page.is_good()
 
-  page.orchard.trees[plot_of("A1")].limbs[0].sale = Sale {
-    apples: 499,
-    grams_each: 130,
-    pence_per_kilo: 50,
-  }
-
+  edit limb = page.orchard.trees[plot_of("A1")].limbs[0]
+  limb.sale = Sale { apples: 499, grams_each: 130, pence_per_kilo: 50 }
   expect not page.is_good()
 }

@@ -1,4 +1,5 @@
-import ./helpers { limbs_of }
+import ./games { Month }
+import ./helpers { advance_to, game_at, limbs_of }
 import ./orders
 
 // Everything that's announced to a player who does no work.
@@ -19,15 +20,9 @@ test "the weather and the ending are announced" {
   expect told.ends_with("The orchard was never restored. You leave with £150.00.")
 }
 
-fn advice_in(year: Int, month: games.Month) -> Text {
-  var game = Game(1)
-  while game.year() < year or game.month != month { game.advance() }
-  advice(game)
-}
-
 test "March's hint gives the price of just what's still in time" {
   year = each(1..13)
-  hint = advice_in(year, :march)
+  hint = advice(game_at(1, year, :march))
   expect hint.contains("£10.00 a tree") and hint.contains("candles C4")
   expect hint.contains(each("hedge", "hedge 1", "£120.00 and 5 hours")) == (year <= 10)
   expect hint.contains(each("graft", "varieties", "£30.00 and 5 hours")) == (year <= 11)
@@ -40,9 +35,10 @@ test "March's hint offers a row that has no hedge yet" {
 }
 
 test "summer's hints offer hands, and the last June's promises no buds" {
-  hint = advice_in(each(1, 12), each(games.Month.june, games.Month.august))
+  hint = advice(game_at(1, year: each(1, 12), month: each(Month.june, Month.august)))
   expect hint.contains("£150.00, £300.00 and £450.00") and hint.contains("hire")
-  expect advice_in(1, :june).contains("buds") and not advice_in(12, :june).contains("buds")
+  expect advice(game_at(1, year: 1, month: :june)).contains("buds")
+  expect not advice(game_at(1, year: 12, month: :june)).contains("buds")
 }
 
 // Whether a plain `thin` would take any apples from that tree.
@@ -92,7 +88,7 @@ test "one apple more than a comfortable crop is work to do, though the map round
   var game = Game(2)
   game.advance()
   for place in limbs_of("C1") { game.work(place, :thin(0)) }
-  while game.year() < 2 or game.month is not :june { game.advance() }
+  advance_to(edit game, 2, :june)
 
   // C1 suits 540 apples, and is now the only tree with a crop to speak of.
   extra = each(0, 1)

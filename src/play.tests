@@ -2,7 +2,7 @@
 import random
 import ./books
 import ./games { Game, Job, Page, Purchase }
-import ./helpers { place_of }
+import ./helpers { june_after_grafting, unwrapped }
 import ./layout { Place, all_places }
 import ./news
 import ./orchards { Orchard }
@@ -171,18 +171,12 @@ test "every screen fits in 80 columns, in every month" {
 
 // Two low grafts in their first bloom. They come after a glut, so with a frost or a poor overlap
 // they give or get the very little pollen that random play seldom meets.
-fn play_to_a_thin_bloom(seed: Int, variety: Variety) -> Game {
-  var game = Game(seed)
-  for label in ["E3.1", "A4.1"] {
-    game.work(place_of(label), :graft(variety)) catch :same_variety {}
-  }
-
-  while game.year() < 2 or game.month is :march { game.advance() }
-  game
+fn each_thin_bloom() -> Game {
+  june_after_grafting(each(0..30), ["E3.1", "A4.1"], each(Variety.all))
 }
 
 fn story_of(game: Game, place: Place, year: Int) -> Text {
-  books.stories(game, [place], year).words().list().join(" ")
+  unwrapped(books.stories(game, [place], year))
 }
 
 fn has_partner(orchard: Orchard, place: Place, fewest_buds: Int) -> Bool {
@@ -197,7 +191,7 @@ fn has_partner(orchard: Orchard, place: Place, fewest_buds: Int) -> Bool {
 }
 
 test "the books blame the lack of a partner just when a limb's live blossom had none" {
-  game = play_to_a_thin_bloom(each(0..30), each(Variety.all))
+  game = each_thin_bloom()
   page = game.open_page()
   for place in all_places {
     tally = page.orchard.limb(place).tally
@@ -241,7 +235,7 @@ test "every reason on a finished year's page explains its limb's yield" {
 }
 
 test "every reason on the page of a thin bloom explains its limb's yield" {
-  game = play_to_a_thin_bloom(each(0..30), each(Variety.all))
+  game = each_thin_bloom()
   expect_true_reasons(game, game.open_page())
 }
 
@@ -327,7 +321,7 @@ test "what the news and stories say was saved is the loss without shelter, less 
       total += saved
     }
 
-    expect (number_after(" saved ", news.of_month(later).replace("\n", " ")) else 0) == total
+    expect (number_after(" saved ", unwrapped(news.of_month(later))) else 0) == total
   })
 }
 
@@ -342,7 +336,7 @@ fn limbs_left(plight: Str, reply: Str) -> List<Place> {
 // Grafts those limbs, and returns how many others lost their pollen for good, and for a year.
 fn expect_honest_graft(edit game: Game, places: [Place], variety: Variety) -> (Int, Int) {
   before = game.orchard
-  reply = orders.carry_out(edit game, places, :graft(variety)).replace("\n", " ")
+  reply = unwrapped(orders.carry_out(edit game, places, :graft(variety)))
   after = game.orchard
   others = all_places.filter(place => after.limb(place) == before.limb(place))
 

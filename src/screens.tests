@@ -1,4 +1,4 @@
-import ./helpers { limbs_of, place_of, plot_of }
+import ./helpers { advance_to, limbs_of, place_of, plot_of }
 
 test "the map shows each limb's variety and each tree's load" {
   var game = Game(1)
@@ -77,8 +77,8 @@ test "the map marks this spring's candles, and hedges as they grow" {
     candles. A row's h is a young hedge, and H a grown one.
     """
 
-  while game.year() < 2 { game.advance() }
+  advance_to(edit game, 2, :march)
   expect map(game).contains("\n1 h  ") and not map(game).contains("*")
-  while game.year() < 3 { game.advance() }
+  advance_to(edit game, 3, :march)
   expect map(game).contains("\n1 H  ")
 }

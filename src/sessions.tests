@@ -1,5 +1,5 @@
 import random
-import ./helpers { limbs_of, plot_of }
+import ./helpers { limbs_of, plot_of, unwrapped }
 import ./varieties { Count, Variety }
 
 // Types each of the lines between semicolons, and returns the last reply.
@@ -77,7 +77,7 @@ test "undo takes back a sale with its money, but not once the month is over" {
   var session = Session(2)
   unsold = session.say("next; thin b2; next september; book")
   sold = session.say("pick b2.3; book")
-  expect sold.replace("\n", " ").ends_with(
+  expect unwrapped(sold).ends_with(
     "cleared £9.80 and spent £0.00 on grafts, £0.00 on hands, "
       + "£0.00 on candles and £0.00 on hedges, which leaves £159.80."
   )
@@ -328,7 +328,7 @@ test "nothing can be bought once the lease is over" {
 }
 
 // The last reply, with its lines run together.
-fn Session.hear(edit self, lines: Str) -> Text { @say(lines).words().list().join(" ") }
+fn Session.hear(edit self, lines: Str) -> Text { unwrapped(@say(lines)) }
 
 test "the news and a limb's story say what the candles saved" {
   var session = Session(0)
