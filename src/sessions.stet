@@ -14,7 +14,7 @@ import ./wording { pounds }
 const help: Str = embed "help.txt"
 
 pub type Session {
-  game: Game,
+  pub readonly game: Game,
   earlier: List<Game> = [],  // The game before each step that undo can take back, oldest first.
   is_warned: Bool = false,   // Whether the player has been told of fruit left on the trees.
   pub readonly has_quit: Bool = false,

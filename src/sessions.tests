@@ -1,36 +1,30 @@
 import random
 import ./helpers { limbs_of, plot_of, unwrapped }
+import ./typing { earn_until, hear, idle_until, pence_and_hours, say }
 import ./varieties { Count, Variety }
-
-// Types each of the lines between semicolons, and returns the last reply.
-fn Session.say(edit self, lines: Str) -> Text {
-  var reply = ""
-  for line in lines.split(';') { reply = @respond(line) }
-  reply
-}
 
 test "an order does what it can, and says what it left" {
   var session = Session(1)
-  expect session.say("graft a1 b1 cox") == """
+  expect say(edit session, "graft a1 b1 cox") == """
     Grafted Cox onto A1.1, A1.2, A1.3, B1.1 and B1.2, to flower next year. As
     things stand, no pollen will reach A1.1, A1.2 and A1.3.
     Left 1 limb alone: you can't afford it.
     == March, year 1 of 12: £0.00, 5 hours left ==
     """
-  expect session.say("pick b2") == "Left 3 limbs alone: it's the wrong month for that."
+  expect say(edit session, "pick b2") == "Left 3 limbs alone: it's the wrong month for that."
 }
 
 test "thinning shows whether it came in time for the buds" {
   var early = Session(1), late = Session(1)
-  expect early.say("next; thin b2").lines()[1].count("->") == 2
-  expect late.say("next august; thin b2").lines()[1].contains("-> 100%  still ")
+  expect say(edit early, "next; thin b2").lines()[1].count("->") == 2
+  expect say(edit late, "next august; thin b2").lines()[1].contains("-> 100%  still ")
 }
 
 test "undo takes back whole orders, but not the spring" {
   var session = Session(1)
-  _ = session.say("graft a1 cox; thin all; graft b1.1 cox; undo; undo")
+  _ = say(edit session, "graft a1 cox; thin all; graft b1.1 cox; undo; undo")
   expect session.game == Game(1)
-  expect session.say("graft a1 cox; next; undo") == """
+  expect say(edit session, "graft a1 cox; next; undo") == """
     There's nothing to undo this month, and you can't go back now that you've seen
     May's weather.
     """
@@ -38,36 +32,37 @@ test "undo takes back whole orders, but not the spring" {
 
 test "a harvest isn't skipped by accident" {
   var session = Session(1)
-  expect session.say("next; thin b2; next march").starts_with("== October, year 1")
-  expect session.say("next").starts_with("Apples worth")
-  expect session.say("next").starts_with("== March, year 2")
+  expect say(edit session, "next; thin b2; next march").starts_with("== October, year 1")
+  expect say(edit session, "next").starts_with("Apples worth")
+  expect say(edit session, "next").starts_with("== March, year 2")
 }
 
 test "a black frost is reported even if June is skipped, and the lease ends" {
   var session = Session(1), told = ""
-  while not session.game.is_over() { told += session.say("next march") }
+  while not session.game.is_over() { told += say(edit session, "next march") }
   expect told.count("BLACK FROST on May 19!") == 1
-  expect session.say(each("next", "graft a1 cox", "undo", "map")).starts_with("The lease is over.")
+  expect say(edit session, each("next", "graft a1 cox", "undo", "map"))
+    .starts_with("The lease is over.")
 }
 
 test "the first graft that's suggested gets pollen, and wakes the barren corner" {
   var session = Session(2)
   expect session.opening().contains("graft D1.3 grieve")
-  expect not session.say("graft D1.3 grieve").contains("no pollen")
-  expect session.say("next").contains("A frost of -3°C on May 3 did no harm.")
-  _ = session.say("next october; pick all; next june")
+  expect not say(edit session, "graft D1.3 grieve").contains("no pollen")
+  expect say(edit session, "next").contains("A frost of -3°C on May 3 did no harm.")
+  _ = say(edit session, "next october; pick all; next june")
   expect session.game.orchard.trees[plot_of("E1")].hanging() > 0
 }
 
 test "limbs that needed nothing are mentioned only if no others were worked" {
   var session = Session(1)
-  expect session.say("next; thin a1").starts_with("Left 3 limbs alone")
-  expect not session.say("thin a1 b1").contains("Left")
+  expect say(edit session, "next; thin a1").starts_with("Left 3 limbs alone")
+  expect not say(edit session, "thin a1 b1").contains("Left")
 }
 
 test "a limb is thinned to the number that's typed, and that's early only in June" {
   var session = Session(2)
-  _ = session.say("next; thin b2.3 to 301; next; thin b2.3 to 150")
+  _ = say(edit session, "next; thin b2.3 to 301; next; thin b2.3 to 150")
   tally = session.game.orchard.trees[plot_of("B2")].limbs[2].tally
   expect (tally.thinned_early, tally.thinned_late, tally.hanging) == (179, 151, 150)
   expect session.game.hours == 76
@@ -75,22 +70,23 @@ test "a limb is thinned to the number that's typed, and that's early only in Jun
 
 test "undo takes back a sale with its money, but not once the month is over" {
   var session = Session(2)
-  unsold = session.say("next; thin b2; next september; book")
-  sold = session.say("pick b2.3; book")
+  unsold = say(edit session, "next; thin b2; next september; book")
+  sold = say(edit session, "pick b2.3; book")
   expect unwrapped(sold).ends_with(
     "cleared £9.80 and spent £0.00 on grafts, £0.00 on hands, "
       + "£0.00 on candles and £0.00 on hedges, which leaves £159.80."
   )
-  expect session.say("undo; book") == unsold
-  expect session.say("pick b2.3; next; undo; book b2.3").contains("You picked 210 apples of 135 g")
+  expect say(edit session, "undo; book") == unsold
+  expect say(edit session, "pick b2.3; next; undo; book b2.3")
+    .contains("You picked 210 apples of 135 g")
   expect session.game.pence == 15_980
 }
 
 test "an order says so if the hours run out partway through a limb" {
   var session = Session(2)
-  expect not session.say("next; thin b2 c2 to 0; thin b3.1 to 0; thin b3.2 to 200")
+  expect not say(edit session, "next; thin b2 c2 to 0; thin b3.1 to 0; thin b3.2 to 200")
     .contains("ran out")
-  expect session.say("thin b3.3 to 0")
+  expect say(edit session, "thin b3.3 to 0")
     .contains("The hours ran out on B3.3, which still has 280 apples.")
 }
 
@@ -147,69 +143,58 @@ test "typed orders and undo do just what their jobs would, for a whole lease" {
     expect session.game == model
   }
 
-  _ = session.say("graft all cox; undo; next")
+  _ = say(edit session, "graft all cox; undo; next")
   expect session.game == model
-}
-
-fn Session.pence_and_hours(self) -> (Int, Int) { (@game.pence, @game.hours) }
-
-// Does no more work, and lets any fruit rot.
-fn Session.idle_until(edit self, year: Int, month: Month) {
-  while @game.year() != year or @game.month != month { _ = @respond("next") }
-}
-
-// Thins and picks each year, which earns enough for anything by year 10.
-fn Session.earn_until(edit self, year: Int) {
-  while @game.year() < year { _ = @say("thin all; pick all; next") }
 }
 
 const six_trees = "B2 C2 B3 C3 D3 E3"
 
 test "a hand hired in June thins in time for the buds" {
   var session = Session(2)
-  expect session.say("next; hire 2") == """
+  expect say(edit session, "next; hire 2") == """
     Hired 1 hand for £150.00, which adds 40 hours to this month.
     Left 1 hand unhired: you can't afford it.
     == June, year 1 of 12: £0.00, 120 hours left ==
     """
-  expect session.say("thin {six_trees}").count("-> 100%") == 6
+  expect say(edit session, "thin {six_trees}").count("-> 100%") == 6
   expect session.game.hours == 0
-  expect session.say("next").starts_with("== August, year 1 of 12: £0.00, 80 hours left ==")
+  expect say(edit session, "next").starts_with("== August, year 1 of 12: £0.00, 80 hours left ==")
 
-  session.idle_until(2, :march)
+  idle_until(edit session, 2, :march)
   expect session.game.orchard.trees[plot_of("E3")].limbs.all(limb => limb.tally.blossoms == 270)
 }
 
 test "a hand hired in August is too late for the buds" {
   var session = Session(2)
-  _ = session.say("next august; hire; thin {six_trees}")
-  expect session.pence_and_hours() == (0, 0)
+  _ = say(edit session, "next august; hire; thin {six_trees}")
+  expect pence_and_hours(session) == (0, 0)
 
-  session.idle_until(2, :march)
+  idle_until(edit session, 2, :march)
   expect session.game.orchard.trees[plot_of("E3")].limbs.all(limb => limb.tally.blossoms == 24)
 }
 
 test "undo takes back a hand, with the hours and the higher price of the next" {
   var session = Session(2)
-  _ = session.say("next; hire; thin B2; undo")
-  expect session.pence_and_hours() == (0, 120)
-  _ = session.say("undo")
-  expect session.pence_and_hours() == (15_000, 80)
-  _ = session.say("hire")
-  expect session.pence_and_hours() == (0, 120)
+  _ = say(edit session, "next; hire; thin B2; undo")
+  expect pence_and_hours(session) == (0, 120)
+  _ = say(edit session, "undo")
+  expect pence_and_hours(session) == (15_000, 80)
+  _ = say(edit session, "hire")
+  expect pence_and_hours(session) == (0, 120)
 }
 
 test "a month has three hands, each dearer than the last, and their unused hours are lost" {
   var session = Session(each(0, 2, 8))
-  session.earn_until(10)
+  earn_until(edit session, 10)
   pence = session.game.pence
-  _ = session.say("next; {each("hire 3", "hire; hire 2", "hire 2; hire 3")}")
-  expect session.pence_and_hours() == (pence - 90_000, 200)
-  expect session.say("hire") == "Left 1 hand unhired: there are only three to be had in a month."
+  _ = say(edit session, "next; {each("hire 3", "hire; hire 2", "hire 2; hire 3")}")
+  expect pence_and_hours(session) == (pence - 90_000, 200)
+  expect say(edit session, "hire")
+    == "Left 1 hand unhired: there are only three to be had in a month."
 
-  _ = session.say("next; hire")
-  expect session.pence_and_hours() == (pence - 105_000, 120)
-  expect session.say("book 10").contains("£1,050.00 on hands")
+  _ = say(edit session, "next; hire")
+  expect pence_and_hours(session) == (pence - 105_000, 120)
+  expect say(edit session, "book 10").contains("£1,050.00 on hands")
 }
 
 // The apples on each of a tree's limbs, bottom to top.
@@ -219,69 +204,70 @@ fn Session.apples_on(self, tree: Str) -> List<Int> {
 
 test "candles are paid for once a tree, and shelter that tree alone, for one spring" {
   var session = Session(0)
-  expect session.say("candles C4.1 C4.2") == """
+  expect say(edit session, "candles C4.1 C4.2") == """
     Set candles under C4 for £10.00.
     == March, year 1 of 12: £140.00, 30 hours left ==
     """
-  expect session.say("candles C4") == "Left C4 alone: there are candles there already."
-  expect session.say("next").contains("A frost of -3°C on May 12")
+  expect say(edit session, "candles C4") == "Left C4 alone: there are candles there already."
+  expect say(edit session, "next").contains("A frost of -3°C on May 12")
   expect session.apples_on("C4") == [360, 480, 480] and session.apples_on("D4") == [120, 240, 360]
 
-  session.idle_until(2, :march)
+  idle_until(edit session, 2, :march)
   expect not session.game.orchard.trees.any(tree => tree.has_candles)
 }
 
 test "an order for candles goes as far as the cash, past any tree that has no buds" {
   var session = Session(0)
-  expect session.say("graft B4 cox; candles 4 3") == """
+  expect say(edit session, "graft B4 cox; candles 4 3") == """
     Set candles under A4, C4, D4, E4, A3 and B3 for £60.00.
     Left B4 alone: there are no buds there to save.
     Left C3, D3 and E3 alone: you can't afford it.
     == March, year 1 of 12: £0.00, 15 hours left ==
     """
-  _ = session.say("undo; undo")
+  _ = say(edit session, "undo; undo")
   expect session.game == Game(0)
 }
 
 test "grafting a tree gives no refund for its candles" {
   var session = Session(0)
-  _ = session.say("candles B4; graft B4 cox")
+  _ = say(edit session, "candles B4; graft B4 cox")
   expect session.game.pence == 5000 and session.game.orchard.trees[plot_of("B4")].has_candles
 }
 
 test "candles do nothing against the black frost" {
   var session = Session(2)
-  for _ in 0..2 { _ = session.say("next october; pick all; next") }
+  for _ in 0..2 { _ = say(edit session, "next october; pick all; next") }
   expect session.game.pence == 39_800
-  expect session.say("candles all").ends_with("== March, year 3 of 12: £198.00, 30 hours left ==")
-  expect session.say("next").contains("BLACK FROST")
+  expect say(edit session, "candles all")
+    .ends_with("== March, year 3 of 12: £198.00, 30 hours left ==")
+  expect say(edit session, "next").contains("BLACK FROST")
   expect session.game.orchard.total(limb => limb.tally.blossoms - limb.tally.frosted) == 0
 }
 
 test "a hedge shelters its own row, from the year after next" {
   var session = Session(8)
-  expect session.say("hedge 1 2") == """
+  expect say(edit session, "hedge 1 2") == """
     Hedged row 1 for £120.00, to give shelter from the year after next.
     Left row 2 alone: you can't afford it.
     == March, year 1 of 12: £30.00, 25 hours left ==
     """
-  _ = session.say("next october")
+  _ = say(edit session, "next october")
   expect session.apples_on("C1") == [240, 192, 144]
 
-  _ = session.say("pick all; next october; pick all; next september")
+  _ = say(edit session, "pick all; next october; pick all; next september")
   expect session.game.year() == 3 and session.apples_on("C1") == [342, 456, 456]
-  _ = session.say("next")
+  _ = say(edit session, "next")
   expect session.apples_on("C1") == [257, 320, 297] and session.apples_on("C2") == [137, 171, 183]
 }
 
 test "a row is hedged once, and no later than year 10" {
   var session = Session(each(0, 2, 8))
-  session.earn_until(10)
-  expect session.say("hedge 1").starts_with("Hedged row 1")
-  expect session.say("hedge 1") == "Left row 1 alone: there's a hedge there already."
+  earn_until(edit session, 10)
+  expect say(edit session, "hedge 1").starts_with("Hedged row 1")
+  expect say(edit session, "hedge 1") == "Left row 1 alone: there's a hedge there already."
 
-  session.earn_until(each(11, 12))
-  expect session.say("hedge 2 1") == """
+  earn_until(edit session, each(11, 12))
+  expect say(edit session, "hedge 2 1") == """
     Left row 2 alone: a hedge couldn't grow before the lease ends.
     Left row 1 alone: there's a hedge there already.
     """
@@ -289,14 +275,14 @@ test "a row is hedged once, and no later than year 10" {
 
 test "hedges and grafts share March's hours, and undo gives back a whole order's" {
   var session = Session(2)
-  session.earn_until(10)
-  _ = session.say("graft A1 B1.1 cox")
+  earn_until(edit session, 10)
+  _ = say(edit session, "graft A1 B1.1 cox")
   unhedged = session.game
-  expect session.say("hedge 4 all").lines()[..2] == [
+  expect say(edit session, "hedge 4 all").lines()[..2] == [
     "Hedged row 4 and row 1 for £240.00, to give shelter from the year after next.",
     "Left row 2 and row 3 alone: you don't have the hours left this month.",
   ]
-  _ = session.say("undo")
+  _ = say(edit session, "undo")
   expect session.game == unhedged
 }
 
@@ -313,59 +299,57 @@ test "a purchase that makes no sense says why, and changes nothing" {
     (Month.march, "hedge B2", "isn't a row"),
   )
   var session = Session(2)
-  session.idle_until(1, month)
+  idle_until(edit session, 1, month)
   before = session
-  expect session.say(line).contains(reason)
+  expect say(edit session, line).contains(reason)
   expect session == before
 }
 
 test "nothing can be bought once the lease is over" {
   var session = Session(2)
-  session.idle_until(13, :march)
+  idle_until(edit session, 13, :march)
   before = session
-  expect session.say(each("hire", "candles A1", "hedge 1")).starts_with("The lease is over.")
+  expect say(edit session, each("hire", "candles A1", "hedge 1")).starts_with("The lease is over.")
   expect session == before
 }
 
-// The last reply, with its lines run together.
-fn Session.hear(edit self, lines: Str) -> Text { unwrapped(@say(lines)) }
-
 test "the news and a limb's story say what the candles saved" {
   var session = Session(0)
-  expect session.hear("candles C4; {each("next", "next august")}")
+  expect hear(edit session, "candles C4; {each("next", "next august")}")
     .contains("killed 6,750 blossoms. The candles saved 750 blossoms.")
-  expect session.hear("book C4.1").contains("killed 150. The candles saved 300 blossoms.")
-  expect not session.hear("book D4.1").contains("candles")
+  expect hear(edit session, "book C4.1").contains("killed 150. The candles saved 300 blossoms.")
+  expect not hear(edit session, "book D4.1").contains("candles")
 }
 
 test "June's news says so if candles met a harmless frost, none, or the black one" {
   (year, weather_news) = each((1, "did no harm."), (2, "without a frost."), (3, "in step."))
   var session = Session(2)
-  session.idle_until(year, :march)
-  expect session.hear("candles A1; next").contains("{weather_news} The candles saved nothing.")
-  expect session.hear("book A1.3").contains("The candles saved nothing.")
+  idle_until(edit session, year, :march)
+  expect hear(edit session, "candles A1; next")
+    .contains("{weather_news} The candles saved nothing.")
+  expect hear(edit session, "book A1.3").contains("The candles saved nothing.")
   expect session.game.pence == 14_000
 }
 
 test "the news and a limb's story say what a hedge saved, once the gale has come" {
   var session = Session(8)
-  expect session.hear("hedge 1; next october").contains("The young hedges saved nothing.")
-  expect not session.hear("pick all; next october; pick all; next september; book C1.3")
+  expect hear(edit session, "hedge 1; next october").contains("The young hedges saved nothing.")
+  expect not hear(edit session, "pick all; next october; pick all; next september; book C1.3")
     .contains("hedge")
 
   // With no hedge, this gale brings down 7,076.
-  expect session.hear("next").contains("down 5,832 apples. The hedges saved 1,244 apples.")
-  expect session.hear("pick all; next; book C1.3 3")
+  expect hear(edit session, "next").contains("down 5,832 apples. The hedges saved 1,244 apples.")
+  expect hear(edit session, "pick all; next; book C1.3 3")
     .contains("down 159. The hedge saved 160 apples.")
-  expect session.hear("book C1.3 1").contains("The young hedge saved nothing.")
-  expect not session.hear("book C2.3 3").contains("hedge")
+  expect hear(edit session, "book C1.3 1").contains("The young hedge saved nothing.")
+  expect not hear(edit session, "book C2.3 3").contains("hedge")
 }
 
 test "a hedge saves nothing that was picked before the gale, which is told if October is skipped" {
   var session = Session(8)
-  _ = session.say("hedge 4")
-  session.idle_until(3, :june)
-  told = session.hear("thin 4; next september; pick all; next march")
+  _ = say(edit session, "hedge 4")
+  idle_until(edit session, 3, :june)
+  told = hear(edit session, "thin 4; next september; pick all; next march")
   expect told.contains("The hedges saved nothing. == March, year 4")
 }
 
@@ -402,7 +386,7 @@ test "the printed books give just what each kind of order took from the cash" {
       paid[before.year() - 1][kind] += before.pence - session.game.pence
     }
 
-    if session.hear("book").cut_text("You began").1 is some(accounts) {
+    if hear(edit session, "book").cut_text("You began").1 is some(accounts) {
       [start, cleared, grafts, hands, candles, hedges, left] =
         sums_in(accounts) else panic("the accounts have seven sums")
       for kind, pence in [grafts, hands, candles, hedges] {
@@ -414,17 +398,19 @@ test "the printed books give just what each kind of order took from the cash" {
       expect session.game == Game(seed)
     }
 
-    _ = session.say("thin all; pick all; next")
+    _ = say(edit session, "thin all; pick all; next")
   }
 
-  for at, year in paid { expect sums_in(session.hear("book {at + 1}")) == year[..] }
+  for at, year in paid {
+    expect sums_in(hear(edit session, "book {at + 1}")) == year[..]
+  }
 }
 
 test "undo takes back a next that was typed too soon, in time for the buds" {
   var session = Session(2)
-  expect session.say("next; next; undo")
+  expect say(edit session, "next; next; undo")
     == "Undone.\n== June, year 1 of 12: £150.00, 80 hours left =="
-  expect session.say("thin B2").contains("11% -> 120%")
+  expect say(edit session, "thin B2").contains("11% -> 120%")
   expect session.game.hours == 62
 }
 
@@ -435,24 +421,24 @@ fn Session.load_on_b2(self) -> Int {
 
 test "undo returns to a month as it was left, and goes on through its orders" {
   var session = Session(2)
-  expect session.say("next; hire; thin B2; next; map; undo")
+  expect say(edit session, "next; hire; thin B2; next; map; undo")
     == "Undone.\n== June, year 1 of 12: £0.00, 102 hours left =="
   expect session.load_on_b2() == 100
-  _ = session.say("undo")
-  expect session.pence_and_hours() == (0, 120) and session.load_on_b2() == 228
-  _ = session.say("undo")
-  expect session.pence_and_hours() == (15_000, 80)
+  _ = say(edit session, "undo")
+  expect pence_and_hours(session) == (0, 120) and session.load_on_b2() == 228
+  _ = say(edit session, "undo")
+  expect pence_and_hours(session) == (15_000, 80)
 }
 
 test "one next is one step, however many months it skipped" {
   var session = Session(2)
-  expect session.say("next; next september; undo")
+  expect say(edit session, "next; next september; undo")
     == "Undone.\n== June, year 1 of 12: £150.00, 80 hours left =="
 }
 
 test "undo goes back from September's sale to June, a step at a time" {
   var session = Session(2)
-  expect session.say("next; next; hire; thin B2; next; pick B2")
+  expect say(edit session, "next; next; hire; thin B2; next; pick B2")
     .ends_with("== September, year 1 of 12: £21.99 ==")
   for status in [
     "September, year 1 of 12: £0.00",
@@ -461,36 +447,36 @@ test "undo goes back from September's sale to June, a step at a time" {
     "August, year 1 of 12: £150.00, 80 hours left",
     "June, year 1 of 12: £150.00, 80 hours left",
   ] {
-    expect session.say("undo") == "Undone.\n== {status} =="
+    expect say(edit session, "undo") == "Undone.\n== {status} =="
   }
 }
 
 test "an August that was undone leaves no trace in the buds or the books" {
   var session = Session(2)
-  expect session.say("next; next; thin B2; undo; undo; thin B2; next october; pick all; next")
+  expect say(edit session, "next; next; thin B2; undo; undo; thin B2; next october; pick all; next")
     .starts_with("== March, year 2 of 12: £203.88,")
   expect session.game.orchard.trees[plot_of("B2")].limbs.all(limb => limb.tally.blossoms == 252)
 
-  story = session.hear("book B2.1")
+  story = hear(edit session, "book B2.1")
   expect story.contains("You thinned 270 in June") and story.contains("picked 210 apples of 150 g")
   expect not story.contains("August")
 }
 
 test "a month's hands are still hired when undo returns to it" {
   var session = Session(each(0, 2, 8))
-  session.earn_until(10)
+  earn_until(edit session, 10)
   pence = session.game.pence
-  _ = session.say("next; hire; next; undo")
-  expect session.pence_and_hours() == (pence - 15_000, 120)
-  expect session.say("hire").starts_with("Hired 1 hand for £300.00")
+  _ = say(edit session, "next; hire; next; undo")
+  expect pence_and_hours(session) == (pence - 15_000, 120)
+  expect say(edit session, "hire").starts_with("Hired 1 hand for £300.00")
 }
 
 test "a screen, the books and a line that changed nothing aren't steps" {
   var session = Session(2)
-  _ = session.say("next; thin B2")
+  _ = say(edit session, "next; thin B2")
   june = session
   idle = each("map", "look B2", "help", "book", "book B2", "hedge 1", "thin B2", "next may", "nxt")
-  _ = session.say("{idle}; next; {idle}; undo")
+  _ = say(edit session, "{idle}; next; {idle}; undo")
   expect session == june
 }
 
@@ -512,16 +498,16 @@ test "undo says why it can't go back, and changes nothing" {
     ("next october; pick all; next", "last year's page in the books is finished."),
   )
   var session = Session(each(2, 8))
-  _ = session.say(lines)
+  _ = say(edit session, lines)
   before = session
-  reply = session.hear("undo")
+  reply = hear(edit session, "undo")
   expect reply.starts_with("There's nothing to undo") and reply.ends_with(reason)
   expect session == before
 }
 
 test "undo as the game's first line has nothing to take back" {
   var session = Session(2)
-  expect session.say("undo")
+  expect say(edit session, "undo")
     == "There's nothing to undo this month, and it's the first of the lease."
   expect session == Session(2)
 }
@@ -529,23 +515,24 @@ test "undo as the game's first line has nothing to take back" {
 // Seed 2's black frost is in year 3, and leaves no fruit to stop for in October.
 test "a next that skips the end of the year can't be undone, wherever it arrives" {
   var session = Session(2)
-  session.idle_until(3, each(Month.june, Month.august, Month.september))
+  idle_until(edit session, 3, each(Month.june, Month.august, Month.september))
   arrival = each(Month.march, Month.june)
-  _ = session.say("next {arrival.name}")
-  expect session.hear("undo").contains("you can't go back")
+  _ = say(edit session, "next {arrival.name}")
+  expect hear(edit session, "undo").contains("you can't go back")
   expect session.game.year() == 4 and session.game.month == arrival
 }
 
 test "October's warning isn't a step, and is given afresh after an undo" {
   var session = Session(2)
-  expect session.say("next; thin B2 C2; next october; pick B2; next").starts_with("Apples worth")
-  expect session.say("undo") == "Undone.\n== October, year 1 of 12: £150.00 =="
-  expect session.say("next").starts_with("Apples worth")
+  expect say(edit session, "next; thin B2 C2; next october; pick B2; next")
+    .starts_with("Apples worth")
+  expect say(edit session, "undo") == "Undone.\n== October, year 1 of 12: £150.00 =="
+  expect say(edit session, "next").starts_with("Apples worth")
 }
 
 test "help says which next undo takes back" {
   var session = Session(2)
-  told = session.hear("help")
+  told = hear(edit session, "help")
   expect told.contains("undo take back your last order or next")
   expect told.contains("A next that leaves or skips March, September or October is final")
 }
@@ -606,20 +593,21 @@ test "a lease with undos goes just as one in which the undone lines were never t
 
 test "next june in June means next year's, unless there's fruit to stop for" {
   var session = Session(2)
-  expect session.say("next; next june").starts_with("== October, year 1")
-  session.idle_until(3, :june)
-  expect session.say("next june").contains("== June, year 4")
+  expect say(edit session, "next; next june").starts_with("== October, year 1")
+  idle_until(edit session, 3, :june)
+  expect say(edit session, "next june").contains("== June, year 4")
 }
 
 test "a variety in book means the limbs that have it today" {
   var session = Session(2)
-  by_variety = session.say("next october; pick all; next; graft B2 cox; book cox 1")
-  expect by_variety.starts_with("B2.1, Laxton, year 1") and by_variety == session.say("book B2 1")
+  by_variety = say(edit session, "next october; pick all; next; graft B2 cox; book cox 1")
+  expect by_variety.starts_with("B2.1, Laxton, year 1")
+    and by_variety == say(edit session, "book B2 1")
 }
 
 test "a graft names the tree that it leaves without pollen for good" {
   var session = Session(2)
-  expect session.say("graft C1 bramley") == """
+  expect say(edit session, "graft C1 bramley") == """
     Grafted Bramley onto C1.1, C1.2 and C1.3, to flower next year. That leaves B1
     with no pollen, and the loss lasts.
     == March, year 1 of 12: £60.00, 15 hours left ==
@@ -628,22 +616,22 @@ test "a graft names the tree that it leaves without pollen for good" {
 
 test "a graft names the tree that it leaves without pollen for a year" {
   var session = Session(2)
-  expect session.hear("graft C1.1 C1.2 grieve").contains("to flower next year. == March")
-  expect session.hear("graft C1.3 grieve")
+  expect hear(edit session, "graft C1.1 C1.2 grieve").contains("to flower next year. == March")
+  expect hear(edit session, "graft C1.3 grieve")
     .contains("next year. That leaves B1 with no pollen for this year only. == March")
 }
 
 test "a new graft has no use for this year's pollen, but is named if its loss lasts" {
   var session = Session(2)
-  expect session.hear("graft B1.3 cox; graft C1 grieve")
+  expect hear(edit session, "graft B1.3 cox; graft C1 grieve")
     .contains("next year. That leaves B1.1 and B1.2 with no pollen for this year only. == March")
-  expect session.hear("undo; graft C1 laxton")
+  expect hear(edit session, "undo; graft C1 laxton")
     .contains("next year. That leaves B1 with no pollen, and the loss lasts. As things stand, no")
 }
 
 test "a graft that takes no limb's last pollen has no warning" {
   var session = Session(2)
-  expect session.say("graft D1.3 A2.3 grieve") == """
+  expect say(edit session, "graft D1.3 A2.3 grieve") == """
     Grafted Grieve onto D1.3 and A2.3, to flower next year.
     == March, year 1 of 12: £90.00, 20 hours left ==
     """
@@ -651,15 +639,16 @@ test "a graft that takes no limb's last pollen has no warning" {
 
 test "a graft in the last year is made, but isn't promised any blossom" {
   var session = Session(2)
-  for _ in 0..10 { _ = session.say("next october; pick all; next") }
-  expect session.hear("graft B2 cox").contains("to flower next year")
-  expect session.say("undo; next october; pick all; next")
+  for _ in 0..10 { _ = say(edit session, "next october; pick all; next") }
+  expect hear(edit session, "graft B2 cox").contains("to flower next year")
+  expect say(edit session, "undo; next october; pick all; next")
     .starts_with("== March, year 12 of 12: £2,923.15,")
 
-  reply = session.hear("graft B2 cox")
+  reply = hear(edit session, "graft B2 cox")
   expect reply.contains("but the lease ends before the grafts can flower.")
-  expect not reply.contains("next year") and session.pence_and_hours() == (283_315, 15)
-  expect session.hear("graft C2.1 cox").contains("but the lease ends before the graft can flower.")
+  expect not reply.contains("next year") and pence_and_hours(session) == (283_315, 15)
+  expect hear(edit session, "graft C2.1 cox")
+    .contains("but the lease ends before the graft can flower.")
 }
 
 test "a half-grown limb's story puts half its buds down to age, and only the rest to the load" {
@@ -672,32 +661,34 @@ test "a half-grown limb's story puts half its buds down to age, and only the res
     ),
   )
   var session = Session(2)
-  _ = session.say("graft D1.3 grieve; next; {thinning}; next october; pick all; next; next")
-  expect session.hear("book D1.3")
+  _ = say(edit session, "graft D1.3 grieve; next; {thinning}; next october; pick all; next; next")
+  expect hear(edit session, "book D1.3")
     .contains("picked Its age halved a grown limb's 440 buds to 220.{further_loss} It had pollen")
 }
 
 test "a story tells of the sap that September's picking freed, if its own apples got any" {
   var session = Session(2)
-  _ = session.say("next; thin B2 to 400; next september; pick B2.1 B2.2")
-  expect session.hear("book B2.3").ends_with("shared among 1,200. It still carries 400 apples.")
+  _ = say(edit session, "next; thin B2 to 400; next september; pick B2.1 B2.2")
+  expect hear(edit session, "book B2.3")
+    .ends_with("shared among 1,200. It still carries 400 apples.")
 
-  story = session.hear("next; pick B2; book B2.3")
+  story = hear(edit session, "next; pick B2; book B2.3")
   expect story.contains("shared among 1,200 until September's picking left 400.")
   expect story.contains("You picked 400 apples of 110 g in October,")
-  expect session.hear("book B2.1")
+  expect hear(edit session, "book B2.1")
     .contains("among 1,200. You picked 400 apples of 92 g in September,")
 }
 
 test "a story leaves out September's picking if that took nothing from its tree" {
   var session = Session(2)
-  expect session.hear("next; thin B2 to 400; next september; next; pick B2; book B2.3")
+  expect hear(edit session, "next; thin B2 to 400; next september; next; pick B2; book B2.3")
     .contains("among 1,200. You picked 400 apples of 102 g in October,")
 }
 
 test "a story tells of August's thinning and September's picking in turn" {
   var session = Session(2)
-  story = session.hear("next; next; thin B2 to 200; next; pick B2.1; next; pick B2; book B2.3")
+  story =
+    hear(edit session, "next; next; thin B2 to 200; next; pick B2.1; next; pick B2; book B2.3")
   expect story.contains(
     "among 1,440 until August's thinning left 600, and September's picking left 400."
   )
@@ -706,21 +697,21 @@ test "a story tells of August's thinning and September's picking in turn" {
 
 test "the books don't call a year kind until it has had its chance of a gale" {
   var session = Session(2)
-  summary = session.hear("next october; pick all; next; next september; book")
+  summary = hear(edit session, "next october; pick all; next; next september; book")
   expect summary.contains(" 1 frost 26,280") and summary.contains(" 2 kind so far ")
-  expect session.hear("book 2").contains("Weather: kind so far.")
-  expect session.hear("next; book").contains(" 2 gale ")
+  expect hear(edit session, "book 2").contains("Weather: kind so far.")
+  expect hear(edit session, "next; book").contains(" 2 gale ")
 }
 
 test "a year's frost is only its weather so far until October" {
   var session = Session(2)
-  expect session.hear("next; book").contains(" 1 frost so far 26,280")
-  expect session.hear("next october; book").contains(" 1 frost 26,280")
+  expect hear(edit session, "next; book").contains(" 1 frost so far 26,280")
+  expect hear(edit session, "next october; book").contains(" 1 frost 26,280")
 }
 
 test "the summer hint urges thinning only while some tree needs it" {
   var session = Session(2)
-  expect session.say("next; thin all to 0; next october; pick all; next; next")
+  expect say(edit session, "next; thin all to 0; next october; pick all; next; next")
     .ends_with("\nTry: thin C1, thin all, hire, or next.")
-  expect session.say("thin all; next").ends_with("\n\nNo tree needs thinning. Try: next.")
+  expect say(edit session, "thin all; next").ends_with("\n\nNo tree needs thinning. Try: next.")
 }
