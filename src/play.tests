@@ -1,47 +1,16 @@
 // Whole games of random work, checked against the spec's words and not against the code's helpers.
 import random
 import ./books
-import ./games { Game, Job, Page, Purchase }
+import ./games { Game, Page }
 import ./helpers { june_after_grafting, unwrapped }
 import ./layout { Place, all_places }
 import ./news
 import ./orchards { Orchard }
 import ./orders
+import ./random_play { play_at_random }
 import ./screens
 import ./varieties { Variety }
 import ./weather
-
-// Plays a whole lease, and calls `inspect` at the end of each month's work. A test that calls this
-// runs both with and without hands, candles and hedges.
-fn play_at_random(seed: Int, inspect: fn(Game)) -> Game {
-  is_buying = each(false, true)
-  var game = Game(seed), rng = random.new(seed)
-  while not game.is_over() {
-    if is_buying { buy_at_random(edit game, edit rng) }
-    for _ in 0..rng.below(120) {
-      variety = Variety.all[rng.below(Variety.all.size)]
-      jobs = [Job.graft(variety), Job.thin(100 * rng.below(4)), Job.pick]
-      game.work(all_places[rng.below(60)], jobs[rng.below(3)]) catch _ {}
-    }
-
-    inspect(game)
-    game.advance()
-  }
-
-  game
-}
-
-fn buy_at_random(edit game: Game, edit rng: random.Rng) {
-  for _ in 0..rng.below(12) {
-    purchase: Purchase = match rng.below(8) {
-      0 => :hand
-      1 => :hedge(rng.below(4))
-      else => :candles(rng.below(20))
-    }
-
-    game.buy(purchase) catch _ {}
-  }
-}
 
 fn suits(donor: Variety, variety: Variety) -> Bool {
   pair = [donor.name, variety.name].sorted()
