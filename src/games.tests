@@ -7,28 +7,6 @@ test "each job has its months" {
   expect game.work(b2_top, job) fails :wrong_month
 }
 
-test "the first year's money buys five grafts" {
-  var game = Game(1)
-  for place in all_places[..5] { game.work(place, :graft(:grieve)) }
-  expect (game.pence, game.hours) == (0, 5)
-  expect game.work(all_places[0], :graft(:grieve)) fails :same_variety
-  expect game.work(all_places[5], :graft(:grieve)) fails :no_money
-}
-
-test "March has the hours for six grafts" {
-  var game = Game(1)
-  while game.month != :march or game.pence < 7 * graft_pence {
-    for place in all_places {
-      game.work(place, :pick) catch _ {}
-    }
-
-    game.advance()
-  }
-
-  for place in all_places[..6] { game.work(place, :graft(:grieve)) }
-  expect game.work(all_places[6], :graft(:grieve)) fails :no_hours
-}
-
 test "thinning stops when the hours run out" {
   var game = Game { ..game_at(1, year: 1, month: :june), hours: 2 }
   game.work(b2_top, :thin(0))

@@ -1,4 +1,6 @@
 import ./helpers { plot_of }
+import ./pollen_model { expected_set }
+import ./random_play { play_at_random }
 
 const kind = Weather {}
 
@@ -52,6 +54,14 @@ test "three of the old trees are barren for want of pollen" (seed: Int) {
     == "B1 C1 D1 A2 B2 C2 D2 A3 B3 C3 D3 E3 A4 B4 C4 D4 E4"
 }
 
+test "each limb sets exactly the fruit that its pollen allows" {
+  for page in play_at_random(each(0..6), _ => {}).pages {
+    for place in all_places {
+      expect page.orchard.limb(place).tally.fruit_set() == expected_set(page, place)
+    }
+  }
+}
+
 test "one black frost puts staggered trees in step" {
   var orchard = Orchard(1).after_bloom(kind)
   for edit tree in orchard.trees[plot_of("A3")..] {
@@ -65,4 +75,16 @@ test "one black frost puts staggered trees in step" {
   orchard = orchard.after_bloom(Weather { frost: weather.black_frost })
   orchard.pass_winter()
   expect orchard.trees.all(tree => tree.blossoms() == 1800)
+}
+
+test "the March after the black frost finds every limb in full bud, whatever was done" {
+  pages = play_at_random(each(0..20), _ => {}).pages
+  frozen = pages.find_where(page => page.sky.frost?.degrees == 9) else panic("every game has one")
+  expect pages[frozen].orchard.total(limb => limb.tally.fruit_set()) == 0
+
+  for place in all_places {
+    limb = pages[frozen + 1].orchard.limb(place)
+    halves = [0, 1, 2][Int(limb.growth)]
+    expect 2 * limb.tally.blossoms == halves * limb.variety.full_buds
+  }
 }

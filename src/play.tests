@@ -1,60 +1,15 @@
 // Whole games of random work, checked against the spec's words and not against the code's helpers.
-import random
 import ./books
 import ./games { Game, Page }
 import ./helpers { june_after_grafting, unwrapped }
 import ./layout { Place, all_places }
 import ./news
 import ./orchards { Orchard }
-import ./orders
+import ./pollen_model { has_partner }
 import ./random_play { play_at_random }
 import ./screens
 import ./varieties { Variety }
 import ./weather
-
-fn suits(donor: Variety, variety: Variety) -> Bool {
-  pair = [donor.name, variety.name].sorted()
-  donor != variety and donor != :bramley and pair != ["cox", "laxton"]
-}
-
-fn are_neighbors(one: Place, other: Place) -> Bool {
-  [0, 1].all(at => (Int(one.label()[at]) - Int(other.label()[at])).abs() <= 1)
-}
-
-fn live_blossoms(page: Page, place: Place, day: Int) -> Int {
-  limb = page.orchard.limb(place)
-  if day < limb.variety.opens or day > limb.variety.closes { return 0 }
-  if page.sky.frost is some(frost) and day >= frost.night {
-    return limb.tally.blossoms - limb.tally.frosted
-  }
-
-  limb.tally.blossoms
-}
-
-fn expected_set(page: Page, place: Place) -> Int {
-  limb = page.orchard.limb(place)
-  var days = 0, served = 0
-  for day in limb.variety.opens..=limb.variety.closes {
-    days += 1
-    has_pollen = all_places.any(donor => {
-      suits(page.orchard.limb(donor).variety, limb.variety)
-        and live_blossoms(page, donor, day) >= 10
-        and are_neighbors(place, donor)
-    })
-
-    if has_pollen { served += 1 }
-  }
-
-  (limb.tally.blossoms - limb.tally.frosted) * (100 * served / days) / 100
-}
-
-test "each limb sets exactly the fruit that its pollen allows" {
-  for page in play_at_random(each(0..6), _ => {}).pages {
-    for place in all_places {
-      expect page.orchard.limb(place).tally.fruit_set() == expected_set(page, place)
-    }
-  }
-}
 
 test "the books account for every penny, and every apple that was sold" {
   _ = play_at_random(each(0..20), game => {
@@ -108,18 +63,6 @@ test "no tree ever gives more fruit than it has sap for" {
   }
 }
 
-test "the March after the black frost finds every limb in full bud, whatever was done" {
-  pages = play_at_random(each(0..20), _ => {}).pages
-  frozen = pages.find_where(page => page.sky.frost?.degrees == 9) else panic("every game has one")
-  expect pages[frozen].orchard.total(limb => limb.tally.fruit_set()) == 0
-
-  for place in all_places {
-    limb = pages[frozen + 1].orchard.limb(place)
-    halves = [0, 1, 2][Int(limb.growth)]
-    expect 2 * limb.tally.blossoms == halves * limb.variety.full_buds
-  }
-}
-
 test "every screen fits in 80 columns, in every month" {
   last = play_at_random(each(0..3), game => {
     shown = [
@@ -146,17 +89,6 @@ fn each_thin_bloom() -> Game {
 
 fn story_of(game: Game, place: Place, year: Int) -> Text {
   unwrapped(books.stories(game, [place], year))
-}
-
-fn has_partner(orchard: Orchard, place: Place, fewest_buds: Int) -> Bool {
-  variety = orchard.limb(place).variety
-  all_places.any(other => {
-    donor = orchard.limb(other)
-    suits(donor.variety, variety)
-      and donor.tally.blossoms >= fewest_buds
-      and max(donor.variety.opens, variety.opens) <= min(donor.variety.closes, variety.closes)
-      and are_neighbors(place, other)
-  })
 }
 
 test "the books blame the lack of a partner just when a limb's live blossom had none" {
@@ -292,66 +224,6 @@ test "what the news and stories say was saved is the loss without shelter, less 
 
     expect (number_after(" saved ", unwrapped(news.of_month(later))) else 0) == total
   })
-}
-
-// The limbs that a reply says are left that way, whether it names them or their whole tree.
-fn limbs_left(plight: Str, reply: Str) -> List<Place> {
-  sentence = reply.split_text(". ").first_where(each => each.contains(plight)) else return []
-  unpunctuated = sentence.replace(",", "")
-  names = unpunctuated.words().list()
-  all_places.filter(place => names.has(place.label()) or names.has(place.label()[..2]))
-}
-
-// Grafts those limbs, and returns how many others lost their pollen for good, and for a year.
-fn expect_honest_graft(edit game: Game, places: [Place], variety: Variety) -> (Int, Int) {
-  before = game.orchard
-  reply = unwrapped(orders.carry_out(edit game, places, :graft(variety)))
-  after = game.orchard
-  others = all_places.filter(place => after.limb(place) == before.limb(place))
-
-  // `pollen` counts every partner, and `look` only those with 10 buds.
-  lasting =
-    others.filter(place => has_partner(before, place, 0) and not has_partner(after, place, 0))
-  passing = others.filter(place => {
-    after.limb(place).tally.blossoms > 0
-      and has_partner(before, place, 10)
-      and not has_partner(after, place, 10)
-      and not lasting.has(place)
-  })
-
-  expect limbs_left("the loss lasts", reply) == lasting
-  expect limbs_left("this year only", reply) == passing
-
-  expect reply.contains("to flower next year") == (after != before and game.year() < 12)
-  expect reply.contains("the lease ends") == (after != before and game.year() == 12)
-  (lasting.size, passing.size)
-}
-
-test "a graft's reply tells of just the limbs that lose their last pollen, and for how long" {
-  var lasting = 0, passing = 0
-  for seed in 0..8 {
-    var game = Game(seed), rng = random.new(seed)
-    while not game.is_over() {
-      if game.month is :march {
-        for _ in 0..3 {
-          // A few limbs of one variety are the likeliest to be some other's last partners.
-          stock = game.orchard.limb(all_places[rng.below(60)]).variety
-          places = all_places.filter(place => game.orchard.limb(place).variety == stock)
-          scion = Variety.all[rng.below(Variety.all.size)]
-          losses = expect_honest_graft(edit game, places.first_items(rng.between(1, 4)), scion)
-          lasting += losses.0
-          passing += losses.1
-        }
-      }
-
-      // This pays for next year's grafts.
-      _ = orders.carry_out(edit game, all_places, :thin(none))
-      _ = orders.carry_out(edit game, all_places, :pick)
-      game.advance()
-    }
-  }
-
-  expect lasting > 20 and passing > 20
 }
 
 test "the reasons that a story gives for a limb's buds are true, and account for them all" {

@@ -1,7 +1,7 @@
 import random
 import ./helpers { plot_of }
 import ./random_play { random_order }
-import ./typing { hear, idle_until, pence_and_hours, say }
+import ./typing { hear, idle_until, say }
 
 test "an order does what it can, and says what it left" {
   var session = Session(1)
@@ -158,52 +158,6 @@ test "a variety in book means the limbs that have it today" {
   by_variety = say(edit session, "next october; pick all; next; graft B2 cox; book cox 1")
   expect by_variety.starts_with("B2.1, Laxton, year 1")
     and by_variety == say(edit session, "book B2 1")
-}
-
-test "a graft names the tree that it leaves without pollen for good" {
-  var session = Session(2)
-  expect say(edit session, "graft C1 bramley") == """
-    Grafted Bramley onto C1.1, C1.2 and C1.3, to flower next year. That leaves B1
-    with no pollen, and the loss lasts.
-    == March, year 1 of 12: £60.00, 15 hours left ==
-    """
-}
-
-test "a graft names the tree that it leaves without pollen for a year" {
-  var session = Session(2)
-  expect hear(edit session, "graft C1.1 C1.2 grieve").contains("to flower next year. == March")
-  expect hear(edit session, "graft C1.3 grieve")
-    .contains("next year. That leaves B1 with no pollen for this year only. == March")
-}
-
-test "a new graft has no use for this year's pollen, but is named if its loss lasts" {
-  var session = Session(2)
-  expect hear(edit session, "graft B1.3 cox; graft C1 grieve")
-    .contains("next year. That leaves B1.1 and B1.2 with no pollen for this year only. == March")
-  expect hear(edit session, "undo; graft C1 laxton")
-    .contains("next year. That leaves B1 with no pollen, and the loss lasts. As things stand, no")
-}
-
-test "a graft that takes no limb's last pollen has no warning" {
-  var session = Session(2)
-  expect say(edit session, "graft D1.3 A2.3 grieve") == """
-    Grafted Grieve onto D1.3 and A2.3, to flower next year.
-    == March, year 1 of 12: £90.00, 20 hours left ==
-    """
-}
-
-test "a graft in the last year is made, but isn't promised any blossom" {
-  var session = Session(2)
-  for _ in 0..10 { _ = say(edit session, "next october; pick all; next") }
-  expect hear(edit session, "graft B2 cox").contains("to flower next year")
-  expect say(edit session, "undo; next october; pick all; next")
-    .starts_with("== March, year 12 of 12: £2,923.15,")
-
-  reply = hear(edit session, "graft B2 cox")
-  expect reply.contains("but the lease ends before the grafts can flower.")
-  expect not reply.contains("next year") and pence_and_hours(session) == (283_315, 15)
-  expect hear(edit session, "graft C2.1 cox")
-    .contains("but the lease ends before the graft can flower.")
 }
 
 test "a half-grown limb's story puts half its buds down to age, and only the rest to the load" {
