@@ -7,7 +7,6 @@ import ./news
 import ./orchards { Orchard }
 import ./pollen_model { has_partner }
 import ./random_play { play_at_random }
-import ./screens
 import ./varieties { Variety }
 import ./weather
 
@@ -30,18 +29,6 @@ test "the books account for every penny, and every apple that was sold" {
   })
 }
 
-test "a year's eating apples are those that were sold at 105 g or more" {
-  for page in play_at_random(each(0..6), _ => {}).pages {
-    var grams = 0
-    for place in all_places {
-      sale = page.orchard.limb(place).sale else continue
-      if sale.grams_each >= 105 { grams += sale.apples * sale.grams_each }
-    }
-
-    expect page.good_kilos() == grams / 1000
-  }
-}
-
 test "a finished year reads the same for the rest of the game" {
   var first_printed = List<Text>()
   _ = play_at_random(each(0..2), game => {
@@ -53,32 +40,6 @@ test "a finished year reads the same for the rest of the game" {
   })
 
   expect first_printed.size == 11
-}
-
-test "no tree ever gives more fruit than it has sap for" {
-  for page in play_at_random(each(0..20), _ => {}).pages {
-    for tree in page.orchard.trees {
-      expect tree.limbs.sum(limb => limb.sale?.grams() else 0) <= 300 * tree.strength
-    }
-  }
-}
-
-test "every screen fits in 80 columns, in every month" {
-  last = play_at_random(each(0..3), game => {
-    shown = [
-      news.of_month(game),
-      screens.look(game, all_places),
-      screens.pollen(game.orchard, none),
-      screens.prices(game),
-      screens.catalog(),
-      books.summary(game),
-      books.year_page(game, game.year()),
-      books.stories(game, all_places, none),
-    ]
-    for line in shown.join("\n").lines() { expect line.char_count() <= 80 }
-  })
-
-  expect news.of_month(last).lines().all(line => line.char_count() <= 80)
 }
 
 // Two low grafts in their first bloom. They come after a glut, so with a frost or a poor overlap

@@ -1,4 +1,8 @@
+import ./books
 import ./helpers { advance_to, limbs_of, place_of, plot_of }
+import ./layout { all_places }
+import ./news
+import ./random_play { play_at_random }
 
 test "the map shows each limb's variety and each tree's load" {
   var game = Game(1)
@@ -81,4 +85,22 @@ test "the map marks this spring's candles, and hedges as they grow" {
   expect map(game).contains("\n1 h  ") and not map(game).contains("*")
   advance_to(edit game, 3, :march)
   expect map(game).contains("\n1 H  ")
+}
+
+test "every screen fits in 80 columns, in every month" {
+  last = play_at_random(each(0..3), game => {
+    shown = [
+      news.of_month(game),
+      look(game, all_places),
+      pollen(game.orchard, none),
+      prices(game),
+      catalog(),
+      books.summary(game),
+      books.year_page(game, game.year()),
+      books.stories(game, all_places, none),
+    ]
+    for line in shown.join("\n").lines() { expect line.char_count() <= 80 }
+  })
+
+  expect news.of_month(last).lines().all(line => line.char_count() <= 80)
 }

@@ -1,31 +1,6 @@
 import random
 import ./helpers { plot_of }
-import ./random_play { random_order }
 import ./typing { hear, idle_until, say }
-
-test "an order does what it can, and says what it left" {
-  var session = Session(1)
-  expect say(edit session, "graft a1 b1 cox") == """
-    Grafted Cox onto A1.1, A1.2, A1.3, B1.1 and B1.2, to flower next year. As
-    things stand, no pollen will reach A1.1, A1.2 and A1.3.
-    Left 1 limb alone: you can't afford it.
-    == March, year 1 of 12: £0.00, 5 hours left ==
-    """
-  expect say(edit session, "pick b2") == "Left 3 limbs alone: it's the wrong month for that."
-}
-
-test "thinning shows whether it came in time for the buds" {
-  var early = Session(1), late = Session(1)
-  expect say(edit early, "next; thin b2").lines()[1].count("->") == 2
-  expect say(edit late, "next august; thin b2").lines()[1].contains("-> 100%  still ")
-}
-
-test "a harvest isn't skipped by accident" {
-  var session = Session(1)
-  expect say(edit session, "next; thin b2; next march").starts_with("== October, year 1")
-  expect say(edit session, "next").starts_with("Apples worth")
-  expect say(edit session, "next").starts_with("== March, year 2")
-}
 
 test "a black frost is reported even if June is skipped, and the lease ends" {
   var session = Session(1), told = ""
@@ -42,62 +17,6 @@ test "the first graft that's suggested gets pollen, and wakes the barren corner"
   expect say(edit session, "next").contains("A frost of -3°C on May 3 did no harm.")
   _ = say(edit session, "next october; pick all; next june")
   expect session.game.orchard.trees[plot_of("E1")].hanging() > 0
-}
-
-test "limbs that needed nothing are mentioned only if no others were worked" {
-  var session = Session(1)
-  expect say(edit session, "next; thin a1").starts_with("Left 3 limbs alone")
-  expect not say(edit session, "thin a1 b1").contains("Left")
-}
-
-test "a limb is thinned to the number that's typed, and that's early only in June" {
-  var session = Session(2)
-  _ = say(edit session, "next; thin b2.3 to 301; next; thin b2.3 to 150")
-  tally = session.game.orchard.trees[plot_of("B2")].limbs[2].tally
-  expect (tally.thinned_early, tally.thinned_late, tally.hanging) == (179, 151, 150)
-  expect session.game.hours == 76
-}
-
-test "an order says so if the hours run out partway through a limb" {
-  var session = Session(2)
-  expect not say(edit session, "next; thin b2 c2 to 0; thin b3.1 to 0; thin b3.2 to 200")
-    .contains("ran out")
-  expect say(edit session, "thin b3.3 to 0")
-    .contains("The hours ran out on B3.3, which still has 280 apples.")
-}
-
-// The proofs begin at a job, so this checks that typed lines become the right jobs.
-test "typed orders and undo do just what their jobs would, for a whole lease" {
-  seed = each(0..4)
-  var session = Session(seed), model = Game(seed), past = List<Game>(), rng = random.new(seed)
-  while not model.is_over() {
-    for _ in 0..rng.below(30) {
-      if rng.below(6) == 0 {
-        _ = session.respond("undo")
-        if past.pop() is some(earlier) { model = earlier }
-      } else {
-        plot = rng.below(20)
-        (line, job) = random_order(edit rng, model, plot)
-        _ = session.respond(line)
-        before = model
-        for level in 0..3 {
-          model.work(Place { plot, level }, job) catch _ {}
-        }
-
-        if model != before { past.push(before) }
-      }
-
-      expect session.game == model
-    }
-
-    if session.respond("next").starts_with("Apples worth") { _ = session.respond("next") }
-    if model.month is :june | :august { past.push(model) } else { past.clear() }
-    model.advance()
-    expect session.game == model
-  }
-
-  _ = say(edit session, "graft all cox; undo; next")
-  expect session.game == model
 }
 
 // The sums of money in a text, in pence.

@@ -1,3 +1,5 @@
+import ./random_play { play_at_random }
+
 fn Tree.set_every_blossom(edit self) {
   for edit limb in @limbs { limb.tally = Tally.after_bloom(limb.tally.blossoms, 0, 100) }
 }
@@ -72,4 +74,12 @@ test "a bare limb leaves more room on the others" {
   expect tree.comfortable_share() == 200
   tree.graft(0, :cox)
   expect tree.comfortable_share() == 300
+}
+
+test "no tree ever gives more fruit than it has sap for" {
+  for page in play_at_random(each(0..20), _ => {}).pages {
+    for tree in page.orchard.trees {
+      expect tree.limbs.sum(limb => limb.sale?.grams() else 0) <= 300 * tree.strength
+    }
+  }
 }
