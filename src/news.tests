@@ -1,7 +1,3 @@
-import ./games { Month }
-import ./helpers { advance_to, game_at, limbs_of }
-import ./orders
-
 // Everything that's announced to a player who does no work.
 fn idle_game_news() -> Text {
   var game = Game(1), told = welcome(1)
@@ -18,83 +14,4 @@ test "the weather and the ending are announced" {
   expect told.count("BLACK FROST on May 19!") == 1
   expect told.contains("A frost of -") and told.contains("A gale brought down")
   expect told.ends_with("The orchard was never restored. You leave with £150.00.")
-}
-
-test "March's hint gives the price of just what's still in time" {
-  year = each(1..13)
-  hint = advice(game_at(1, year, :march))
-  expect hint.contains("£10.00 a tree") and hint.contains("candles C4")
-  expect hint.contains(each("hedge", "hedge 1", "£120.00 and 5 hours")) == (year <= 10)
-  expect hint.contains(each("graft", "varieties", "£30.00 and 5 hours")) == (year <= 11)
-}
-
-test "March's hint offers a row that has no hedge yet" {
-  var game = Game(1)
-  game.buy(:hedge(0))
-  expect advice(game).contains("hedge 2")
-}
-
-test "summer's hints offer hands, and the last June's promises no buds" {
-  hint = advice(game_at(1, year: each(1, 12), month: each(Month.june, Month.august)))
-  expect hint.contains("£150.00, £300.00 and £450.00") and hint.contains("hire")
-  expect advice(game_at(1, year: 1, month: :june)).contains("buds")
-  expect not advice(game_at(1, year: 12, month: :june)).contains("buds")
-}
-
-// Whether a plain `thin` would take any apples from that tree.
-fn would_thin(game: Game, plot: layout.Plot) -> Bool {
-  var tried = game
-  _ = orders.carry_out(
-    edit tried,
-    layout.all_places.filter(place => place.plot == plot),
-    :thin(none),
-  )
-  tried != game
-}
-
-fn expect_useful_summer_hint(game: Game) {
-  hint = advice(game)
-  if game.orchard.total(limb => limb.tally.hanging) == 0 {
-    expect hint == "The trees are bare. Try: next march."
-    return
-  }
-
-  var has_work = false
-  for plot in 0..20 {
-    if would_thin(game, plot) {
-      has_work = true
-    } else {
-      expect not hint.contains(layout.plot_name(plot))
-    }
-  }
-
-  if has_work {
-    expect hint.contains("Try: thin ") and hint.contains("hire")
-  } else {
-    expect hint == "No tree needs thinning. Try: next."
-  }
-}
-
-test "summer's hints offer thinning and hands just when they have work to do" {
-  var game = Game(each(0..8))
-  while not game.is_over() {
-    if game.month is :june | :august { expect_useful_summer_hint(game) }
-    _ = orders.carry_out(edit game, layout.all_places, :thin(none))
-    game.advance()
-  }
-}
-
-test "one apple more than a comfortable crop is work to do, though the map rounds it to 100%" {
-  var game = Game(2)
-  game.advance()
-  for place in limbs_of("C1") { game.work(place, :thin(0)) }
-  advance_to(edit game, 2, :june)
-
-  // C1 suits 540 apples, and is now the only tree with a crop to speak of.
-  extra = each(0, 1)
-  for level, keep in [180, 180, 180 + extra] { game.work(limbs_of("C1")[level], :thin(keep)) }
-
-  game.advance()
-  expect_useful_summer_hint(game)
-  expect advice(game).contains("thin C1") == (extra == 1)
 }

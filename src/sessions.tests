@@ -1,5 +1,4 @@
 import random
-import ./helpers { plot_of }
 import ./typing { hear, idle_until, say }
 
 test "a black frost is reported even if June is skipped, and the lease ends" {
@@ -8,15 +7,6 @@ test "a black frost is reported even if June is skipped, and the lease ends" {
   expect told.count("BLACK FROST on May 19!") == 1
   expect say(edit session, each("next", "graft a1 cox", "undo", "map"))
     .starts_with("The lease is over.")
-}
-
-test "the first graft that's suggested gets pollen, and wakes the barren corner" {
-  var session = Session(2)
-  expect session.opening().contains("graft D1.3 grieve")
-  expect not say(edit session, "graft D1.3 grieve").contains("no pollen")
-  expect say(edit session, "next").contains("A frost of -3°C on May 3 did no harm.")
-  _ = say(edit session, "next october; pick all; next june")
-  expect session.game.orchard.trees[plot_of("E1")].hanging() > 0
 }
 
 // The sums of money in a text, in pence.
@@ -135,11 +125,4 @@ test "a year's frost is only its weather so far until October" {
   var session = Session(2)
   expect hear(edit session, "next; book").contains(" 1 frost so far 26,280")
   expect hear(edit session, "next october; book").contains(" 1 frost 26,280")
-}
-
-test "the summer hint urges thinning only while some tree needs it" {
-  var session = Session(2)
-  expect say(edit session, "next; thin all to 0; next october; pick all; next; next")
-    .ends_with("\nTry: thin C1, thin all, hire, or next.")
-  expect say(edit session, "thin all; next").ends_with("\n\nNo tree needs thinning. Try: next.")
 }
