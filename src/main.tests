@@ -13,6 +13,14 @@ test "play ends at quit, or at the end of the input" with scenarios {
   })
 }
 
+test "no line is answered after exit" with scenarios {
+  with_game(() => {
+    opening = run_command("--seed 2").stdout
+    expect run_command("--seed 2", input: "exit\nmap\n").stdout
+      == "{opening}You shut the orchard gate behind you.\n\n"
+  })
+}
+
 test "the seed that's printed replays the game" with scenarios {
   with_game(() => {
     moves = "next\nthin all\nnext october\npick all\nnext june\n"

@@ -30,6 +30,20 @@ test "limbs that needed nothing are mentioned only if no others were worked" {
   expect not say(edit session, "thin a1 b1").contains("Left")
 }
 
+test "refusals come in the order in which they first arose" {
+  var session = Session(2), other = Session(2)
+  expect say(edit session, "graft C1.1 A1 B1 miller") == """
+    Grafted Miller onto A1.1, A1.2, A1.3, B1.1 and B1.2, to flower next year.
+    Left 1 limb alone: that variety grows there already.
+    Left 1 limb alone: you can't afford it.
+    == March, year 1 of 12: £0.00, 5 hours left ==
+    """
+  expect say(edit other, "graft A1 B1 C1.1 miller").lines()[1..3] == [
+    "Left 1 limb alone: you can't afford it.",
+    "Left 1 limb alone: that variety grows there already.",
+  ]
+}
+
 // The proofs begin at a job, so this checks that typed lines become the right jobs.
 test "typed orders and undo do just what their jobs would, for a whole lease" {
   seed = each(0..4)

@@ -19,3 +19,25 @@ test "a harvest isn't skipped by accident" {
   expect say(edit session, "next").starts_with("Apples worth")
   expect say(edit session, "next").starts_with("== March, year 2")
 }
+
+test "a picking tells what it cleared, and of bare limbs only if it picked nothing" {
+  var session = Session(2)
+  expect say(edit session, "next; thin B2; next september; pick B2.3 E4.1 A1.1") == """
+    Picked 28.3 kg from 1 limb, of which 28.3 kg is fit to eat. It cleared £9.80
+    after wages.
+    Left 1 limb alone: the apples wouldn't pay for their picking.
+    == September, year 1 of 12: £159.80 ==
+    """
+  expect say(edit session, "pick A1") == "Left 3 limbs alone: there's nothing there to pick."
+}
+
+test "fruit that's left to rot counts for nothing, and the books say what it was worth" {
+  var session = Session(2)
+  expect say(edit session, "next; thin B2; next october").contains(
+    "\nThe autumn has been still and golden. The apples on the trees would clear\n£53.88 today.\n"
+  )
+  expect say(edit session, "next; next").lines()[2]
+    == "Year 1 gave 0 kg of eating apples. A good year takes 1,300 kg."
+  expect say(edit session, "book B2.3 1")
+    .ends_with("\n  You left 210 apples of 150 g. Picking would have cleared £17.74.")
+}

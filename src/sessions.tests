@@ -126,3 +126,9 @@ test "a year's frost is only its weather so far until October" {
   expect hear(edit session, "next; book").contains(" 1 frost so far 26,280")
   expect hear(edit session, "next october; book").contains(" 1 frost 26,280")
 }
+
+test "a command's other name gets the same reply" {
+  (name, other_name) = each(("help", "?"), ("book", "books"))
+  var session = Session(2)
+  expect say(edit session, other_name) == say(edit session, name)
+}

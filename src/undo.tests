@@ -164,6 +164,11 @@ test "a next that skips the end of the year can't be undone, wherever it arrives
   expect session.game.year() == 4 and session.game.month == arrival
 }
 
+test "undo takes no number" {
+  var session = Session(2)
+  expect say(edit session, "undo 2") == "Type undo by itself."
+}
+
 test "help says which next undo takes back" {
   var session = Session(2)
   told = hear(edit session, "help")

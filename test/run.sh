@@ -6,6 +6,12 @@ expect_text() {
   grep -qF -- "$1" out || { echo "expected '$1', but the output ends: $(tail -20 out)"; exit 1; }
 }
 
+# That year's March has just this news, between its heading and its map.
+expect_in_march() {
+  news=$(sed -n "/^== March, year $1 of/,\$p" out | sed '1,2d; /^  *A  *B /,$d')
+  [ "$news" = "$2" ] || { echo "expected '$2' in year $1, but March says: $news"; exit 1; }
+}
+
 for _ in 1 2 3 4 5 6 7 8 9 10 11 12; do
   cat <<MOVES
 graft 1.3 russet
@@ -25,8 +31,12 @@ next
 MOVES
 done | "$PROGRAM" --seed 2 > out
 expect_text 'BLACK FROST'
-expect_text 'THE ORCHARD IS RESTORED!'
-expect_text 'You restored the orchard in year'
+expect_in_march 7 "Year 6 gave 1,491 kg of eating apples. That's 1 good year running."
+expect_in_march 8 'Year 7 gave 1,180 kg of eating apples. A good year takes 1,300 kg.'
+expect_in_march 12 "Year 11 gave 1,631 kg of eating apples. That's 4 good years running.
+
+THE ORCHARD IS RESTORED! Now see what it can earn."
+expect_text 'You restored the orchard in year 11, and leave with £16,197.14.'
 
 # A grower who buys all that there is, every year.
 for _ in 1 2 3 4 5 6 7 8 9 10 11 12; do
