@@ -17,14 +17,6 @@ fn written_pages(game: Game) -> List<Page> {
   pages
 }
 
-// How far a page has been written. By October, its trees have had all their sap, and any gale.
-type Stage = before_october | october | finished
-
-fn stage_of(game: Game, year: Int) -> Stage {
-  if year < game.year() { return :finished }
-  if game.month is :october { :october } else { :before_october }
-}
-
 fn missing_page(pages: [Page], year: Int) -> Text? {
   if pages.is_empty() { return nothing_written }
   if 1 <= year <= pages.size { return none }
@@ -42,7 +34,7 @@ pub fn summary(game: Game) -> Text {
   for page in pages {
     rows.push([
       "{page.year}",
-      weather_words(page.sky, stage_of(game, page.year)),
+      weather_words(page),
       page.orchard.total(limb => limb.tally.fruit_set()).with_commas(),
       "{page.market.price_level()}%",
       pounds(page.profit()),
@@ -82,9 +74,10 @@ fn spending_words(spent: Spending) -> Text {
   ])
 }
 
-fn weather_words(sky: weather.Weather, stage: Stage) -> Text {
+fn weather_words(page: Page) -> Text {
+  sky = page.sky
   if sky.frost == some(weather.black_frost) { return "BLACK FROST" }
-  if stage is :before_october {
+  if page.stage is :before_october {
     return if sky.frost is none { "kind so far" } else { "frost so far" }
   }
 
@@ -107,35 +100,33 @@ pub fn year_page(game: Game, year: Int) -> Text {
   if missing_page(pages, year) is some(apology) { return apology }
 
   page = pages[year - 1]
-  stage = stage_of(game, year)
   var rows: List<List<Text>> = [["Tree", "Bottom", "Middle", "Top"]]
   for plot, tree in page.orchard.trees {
     var row: List<Text> = [layout.plot_name(plot)]
     for level, limb in tree.limbs {
       weight = kilos(picked_grams(limb)).pad_start(8)
-      reason = verdict(page, Place { plot, level }, stage)
+      reason = verdict(page, Place { plot, level })
       row.push("{limb.variety.initial()}{weight} {reason}")
     }
 
     rows.push(row)
   }
 
-  heading =
-    "Year {year}. Weather: {weather_words(page.sky, stage)}. Prices: {page.market.price_level()}%."
+  heading = "Year {year}. Weather: {weather_words(page)}. Prices: {page.market.price_level()}%."
   spending = paragraph("You spent {spending_words(page.spent)}.")
   "{heading}\n{columns(rows)}\n{spending}\nFor a tree's whole story, try: book B2 {year}"
 }
 
 fn picked_grams(limb: Limb) -> Int { limb.sale?.grams() else 0 }
 
-fn verdict(page: Page, place: Place, stage: Stage) -> Text {
+fn verdict(page: Page, place: Place) -> Text {
   limb = page.orchard.limb(place)
   tally = limb.tally
   if limb.growth is :scion { return "new graft" }
 
   // A poor spring can't be why a limb that set fruit gave none.
   if tally.hanging > 0 {
-    return if stage is :finished { "unpicked" } else { "hanging" }
+    return if page.stage is :finished { "unpicked" } else { "hanging" }
   }
 
   if tally.fruit_set() > 0 and tally.picked() == 0 { return "stripped" }
@@ -156,17 +147,17 @@ pub fn stories(game: Game, places: [Place], asked_year: Int?) -> Text {
   pages = written_pages(game)
   year = asked_year else pages.size
   if missing_page(pages, year) is some(apology) { return apology }
-  places.map(place => story(pages[..year], place, stage_of(game, year))).join("\n\n")
+  places.map(place => story(pages[..year], place)).join("\n\n")
 }
 
 // One limb's year, from its buds to its sale, as the last of the pages has it.
-fn story(pages: [Page], place: Place, stage: Stage) -> Text {
+fn story(pages: [Page], place: Place) -> Text {
   page = pages[pages.size - 1]
   limb = page.orchard.limb(place)
   var lines: List<Text> = [budding(pages.get(pages.size - 2), limb, place)]
   lines += flowering(page, place)
-  lines += growing(page, place, stage)
-  lines += picking(page, place, stage)
+  lines += growing(page, place)
+  lines += picking(page, place)
   if pages.size > 1 {
     history = pages.map(each => "{picked_grams(each.orchard.limb(place)) / 1000}")
     lines.push("Kilos picked, year by year: {history.join(", ")}.")
@@ -250,13 +241,13 @@ fn donor_words(orchard: Orchard, donors: [Place]) -> Text {
   listed(trees_by_variety.map((title, names) => "{title} ({names.join(", ")})"))
 }
 
-fn growing(page: Page, place: Place, stage: Stage) -> List<Text> {
+fn growing(page: Page, place: Place) -> List<Text> {
   tree = page.orchard.trees[place.plot]
   tally = tree.limbs[place.level].tally
   var lines = List<Text>()
   if tally.thinned_early > 0 { lines.push("You thinned {tally.thinned_early} in June.") }
   if tally.midsummer_crop() > 0 {
-    had_autumn_sap = stage is not :before_october and tally.autumn_crop() > 0
+    had_autumn_sap = page.stage is not :before_october and tally.autumn_crop() > 0
     lines.push(sap_words(tree, had_autumn_sap))
   }
 
@@ -292,7 +283,7 @@ fn sap_words(tree: Tree, had_autumn_sap: Bool) -> Text {
   if changes.is_empty() { "{sharing}." } else { "{sharing} until {changes.join(", and ")}." }
 }
 
-fn picking(page: Page, place: Place, stage: Stage) -> List<Text> {
+fn picking(page: Page, place: Place) -> List<Text> {
   limb = page.orchard.limb(place)
   if limb.sale is some(sale) {
     return [sale_words(sale, if limb.tally.picked_early > 0 { :september } else { :october })]
@@ -300,7 +291,7 @@ fn picking(page: Page, place: Place, stage: Stage) -> List<Text> {
 
   left = limb.tally.hanging
   if left == 0 { return [] }
-  if stage is not :finished { return ["It still carries {counted(left, "apple")}."] }
+  if page.stage is not :finished { return ["It still carries {counted(left, "apple")}."] }
 
   offer = page.market.offer(limb.variety, left, page.orchard.trees[place.plot].apple_grams)
   outcome = if offer.profit() > 0 { "cleared" } else { "lost" }

@@ -70,8 +70,18 @@ pub type Pence = Int where it >= 0
 // What was paid for each kind of thing.
 pub data Spending { grafts: Pence = 0, hands: Pence = 0, candles: Pence = 0, hedges: Pence = 0 }
 
-// One year in the harvest books: the orchard as it stood when picking ended, and what it met.
-pub data Page { year: Int, sky: Weather, market: Market, orchard: Orchard, spent: Spending }
+// How far a page has been written. By October, its trees have had all their sap, and any gale.
+pub type Stage = before_october | october | finished
+
+// One year in the harvest books: the orchard as it stood at that stage, and what it met.
+pub data Page {
+  year: Int,
+  stage: Stage,
+  sky: Weather,
+  market: Market,
+  orchard: Orchard,
+  spent: Spending,
+}
 
 pub fn Page.good_kilos(self) -> Int { @orchard.sales().sum(sale => sale.good_grams()) / 1000 }
 
@@ -166,7 +176,14 @@ pub fn Game.sky_so_far(self) -> Weather {
 
 // This year's page, as far as it has been written.
 pub fn Game.open_page(self) -> Page {
-  Page { year: @year(), sky: @sky_so_far(), market: @market, orchard: @orchard, spent: @spent }
+  Page {
+    year: @year(),
+    stage: if @month is :october { :october } else { :before_october },
+    sky: @sky_so_far(),
+    market: @market,
+    orchard: @orchard,
+    spent: @spent,
+  }
 }
 
 // What a limb's apples would fetch today.
@@ -373,6 +390,7 @@ pub fn Game.advance(edit self) {
       == old @pages + [
         Page {
           year: (old @pages).size + 1,
+          stage: :finished,
           sky: weather.of_year(@seed, (old @pages).size + 1),
           market: old @market,
           orchard: old @orchard,
@@ -428,7 +446,7 @@ pub fn Game.advance(edit self) {
       @month = :october
     }
     :october => {
-      @pages.push(@open_page())
+      @pages.push(Page { ..@open_page(), stage: :finished })
       @spent = Spending {}
       @orchard.pass_winter()
       @month = :march
