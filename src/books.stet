@@ -1,4 +1,5 @@
 // The harvest books, which explain each limb's yield.
+import ./commands { Chapter }
 import ./games { Game, Month, Page, Spending, good_year_kilos }
 import ./layout { Place }
 import ./market { Sale }
@@ -10,17 +11,46 @@ import ./wording { columns, counted, kilos, listed, paragraph, pounds, saved }
 const kilos_per_mark = 100
 const nothing_written = "The books are empty until the first blossom is over."
 
-// The finished years, and this one once its blossom is over.
-fn written_pages(game: Game) -> List<Page> {
-  var pages = game.pages
-  if game.month is not :march { pages.push(game.open_page()) }
-  pages
+pub fn look_up(game: Game, chapter: Chapter) -> Text {
+  chapter_text(game, chapter) catch missing { missing.message }
 }
 
-fn missing_page(pages: [Page], year: Int) -> Text? {
-  if pages.is_empty() { return nothing_written }
-  if 1 <= year <= pages.size { return none }
-  "There's no page for year {year}. The latest is for year {pages.size}."
+fn chapter_text(game: Game, chapter: Chapter) -> Text {
+  match chapter {
+    :summary => summary(game)
+    :year(year) => year_page(find_page(game, year))
+    :limbs(places, year) => {
+      page = find_page(game, year else latest_year(game))
+      earlier = game.pages[..page.year - 1]
+      places.map(place => story(page, earlier, place)).join("\n\n")
+    }
+  }
+}
+
+// Why a page can't be shown, in words for the player.
+data MissingPage { message: Text }
+
+fn find_page(game: Game, year: Int) -> Page {
+  latest = latest_year(game)
+  if latest == 0 { fail MissingPage { message: nothing_written } }
+  if year < 1 or year > latest {
+    fail MissingPage {
+      message: "There's no page for year {year}. The latest is for year {latest}.",
+    }
+  }
+
+  if year == game.year() { game.open_page() } else { game.pages[year - 1] }
+}
+
+// This is 0 until the first page opens.
+fn latest_year(game: Game) -> Int {
+  if game.has_open_page() { game.year() } else { game.year() - 1 }
+}
+
+fn written_pages(game: Game) -> List<Page> {
+  var pages = game.pages
+  if game.has_open_page() { pages.push(game.open_page()) }
+  pages
 }
 
 pub fn summary(game: Game) -> Text {
@@ -95,16 +125,12 @@ fn harvest_bar(good_kilos: Int) -> Text {
 }
 
 // Every limb's yield in one year, each with the main thing that decided it.
-pub fn year_page(game: Game, year: Int) -> Text {
-  pages = written_pages(game)
-  if missing_page(pages, year) is some(apology) { return apology }
-
-  page = pages[year - 1]
+fn year_page(page: Page) -> Text {
   var rows: List<List<Text>> = [["Tree", "Bottom", "Middle", "Top"]]
   for plot, tree in page.orchard.trees {
     var row: List<Text> = [layout.plot_name(plot)]
     for level, limb in tree.limbs {
-      weight = kilos(picked_grams(limb)).pad_start(8)
+      weight = kilos(limb.picked_grams()).pad_start(8)
       reason = verdict(page, Place { plot, level })
       row.push("{limb.variety.initial()}{weight} {reason}")
     }
@@ -112,12 +138,11 @@ pub fn year_page(game: Game, year: Int) -> Text {
     rows.push(row)
   }
 
-  heading = "Year {year}. Weather: {weather_words(page)}. Prices: {page.market.price_level()}%."
+  heading =
+    "Year {page.year}. Weather: {weather_words(page)}. Prices: {page.market.price_level()}%."
   spending = paragraph("You spent {spending_words(page.spent)}.")
-  "{heading}\n{columns(rows)}\n{spending}\nFor a tree's whole story, try: book B2 {year}"
+  "{heading}\n{columns(rows)}\n{spending}\nFor a tree's whole story, try: book B2 {page.year}"
 }
-
-fn picked_grams(limb: Limb) -> Int { limb.sale?.grams() else 0 }
 
 fn verdict(page: Page, place: Place) -> Text {
   limb = page.orchard.limb(place)
@@ -142,34 +167,25 @@ fn verdict(page: Page, place: Place) -> Text {
   sale.grade().name
 }
 
-// With no year, this tells of the latest one.
-pub fn stories(game: Game, places: [Place], asked_year: Int?) -> Text {
-  pages = written_pages(game)
-  year = asked_year else pages.size
-  if missing_page(pages, year) is some(apology) { return apology }
-  places.map(place => story(pages[..year], place)).join("\n\n")
-}
-
-// One limb's year, from its buds to its sale, as the last of the pages has it.
-fn story(pages: [Page], place: Place) -> Text {
-  page = pages[pages.size - 1]
+// One limb's year, from its buds to its sale. `earlier` has the pages of all the years before it.
+fn story(page: Page, earlier: [Page], place: Place) -> Text {
   limb = page.orchard.limb(place)
-  var lines: List<Text> = [budding(pages.get(pages.size - 2), limb, place)]
+  var lines: List<Text> = [budding(limb, last_june_load(earlier, place))]
   lines += flowering(page, place)
   lines += growing(page, place)
   lines += picking(page, place)
-  if pages.size > 1 {
-    history = pages.map(each => "{picked_grams(each.orchard.limb(place)) / 1000}")
+  if not earlier.is_empty() {
+    over_the_years = earlier.map(past => past.orchard.limb(place)) + [limb]
+    history = over_the_years.map(each => "{each.picked_grams() / 1000}")
     lines.push("Kilos picked, year by year: {history.join(", ")}.")
   }
 
-  heading = "{place.label()}, {limb.title()}, year {page.year}: {kilos(picked_grams(limb))} picked"
+  heading = "{place.label()}, {limb.title()}, year {page.year}: {kilos(limb.picked_grams())} picked"
   "{heading}\n{lines.map(line => paragraph(line, indent: 2)).join("\n")}"
 }
 
-fn budding(year_before: read Page?, limb: Limb, place: Place) -> Text {
+fn budding(limb: Limb, last_load: Int?) -> Text {
   (buds, full) = (limb.tally.blossoms, limb.variety.full_buds)
-  last_load = june_load(year_before, place)
   match limb.growth {
     :scion => "It was grafted that March, and spent the year growing."
     :young => {
@@ -189,9 +205,11 @@ fn budding(year_before: read Page?, limb: Limb, place: Place) -> Text {
   }
 }
 
-// This is none if the tree rested, as they all did in the year before the lease.
-fn june_load(page: read Page?, place: Place) -> Int? {
-  tree = (try page).orchard.trees[place.plot]
+// The load that the June before left on a limb's tree, or none if the tree rested.
+fn last_june_load(earlier: [Page], place: Place) -> Int? {
+  // Year 1 has no page before it, and every tree rested in the year before the lease.
+  year_before = earlier.last() else return none
+  tree = year_before.orchard.trees[place.plot]
   if tree.midsummer_crop() == 0 { return none }
   tree.load_of(tree.midsummer_crop())
 }

@@ -174,6 +174,9 @@ pub fn Game.sky_so_far(self) -> Weather {
   }
 }
 
+// This year's page opens once its blossom is over.
+pub fn Game.has_open_page(self) -> Bool { @month is not :march }
+
 // This year's page, as far as it has been written.
 pub fn Game.open_page(self) -> Page {
   Page {

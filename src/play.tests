@@ -33,7 +33,8 @@ test "a finished year reads the same for the rest of the game" {
   var first_printed = List<Text>()
   _ = play_at_random(each(0..2), game => {
     for year in 1..game.year() {
-      printed = books.year_page(game, year) + books.stories(game, all_places[15..24], year)
+      printed =
+        books.look_up(game, :year(year)) + books.look_up(game, :limbs(all_places[15..24], year))
       if year > first_printed.size { first_printed.push(printed) }
       expect printed == first_printed[year - 1]
     }
@@ -49,7 +50,7 @@ fn each_thin_bloom() -> Game {
 }
 
 fn story_of(game: Game, place: Place, year: Int) -> Text {
-  unwrapped(books.stories(game, [place], year))
+  unwrapped(books.look_up(game, :limbs([place], year)))
 }
 
 test "the books blame the lack of a partner just when a limb's live blossom had none" {
@@ -84,7 +85,7 @@ fn explains(reason: Str, page: Page, place: Place, is_open: Bool) -> Bool {
 }
 
 fn expect_true_reasons(game: Game, page: Page) {
-  rows = books.year_page(game, page.year).lines()
+  rows = books.look_up(game, :year(page.year)).lines()
   for place in all_places {
     cell = rows[2 + place.plot].split_text(" kg ").list()[1 + place.level]
     expect explains(cell.cut_text("  ").0, page, place, page.year == game.year())
@@ -248,7 +249,7 @@ test "in every month, the books say just what's known of each year's weather" {
         )
       }
 
-      expect books.year_page(game, year).lines()[0].contains("Weather: {name}.")
+      expect books.look_up(game, :year(year)).lines()[0].contains("Weather: {name}.")
       expect rows[year].contains("  {name}  ")
     }
   }

@@ -142,9 +142,9 @@ test "every screen fits in 80 columns, in every month" {
       pollen(game.orchard, none),
       prices(game),
       catalog(),
-      books.summary(game),
-      books.year_page(game, game.year()),
-      books.stories(game, all_places, none),
+      books.look_up(game, :summary),
+      books.look_up(game, :year(game.year())),
+      books.look_up(game, :limbs(all_places, none)),
     ]
     for line in shown.join("\n").lines() { expect line.char_count() <= 80 }
   })

@@ -1,6 +1,6 @@
 // One sitting at the game: each line that the player types gets one reply.
 import ./books
-import ./commands { Chapter, Command, Order, Screen }
+import ./commands { Command, Order, Screen }
 import ./games { Game, Month, Purchase }
 import ./layout { Place }
 import ./news
@@ -80,7 +80,7 @@ pub fn Session.respond(edit self, line: Str) -> Text {
     :next(until) => @wait(until)
     :undo => @undo()
     :show(screen) => show(@game, screen)
-    :book(chapter) => read_books(@game, chapter)
+    :book(chapter) => books.look_up(@game, chapter)
     :quit => {
       @has_quit = true
       "You shut the orchard gate behind you."
@@ -98,14 +98,6 @@ fn show(game: Game, screen: Screen) -> Text {
     :varieties => screens.catalog()
     :pollen(variety) => screens.pollen(game.orchard, variety)
     :prices => screens.prices(game)
-  }
-}
-
-fn read_books(game: Game, chapter: Chapter) -> Text {
-  match chapter {
-    :summary => books.summary(game)
-    :year(year) => books.year_page(game, year)
-    :limbs(places, year) => books.stories(game, places, year)
   }
 }
 

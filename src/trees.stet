@@ -26,6 +26,8 @@ pub data Limb {
 
 pub fn Limb.title(self) -> Text { "{@variety.title}{@growth.suffix}" }
 
+pub fn Limb.picked_grams(self) -> Int { @sale?.grams() else 0 }
+
 // How many apples a tree can carry comfortably. That many is a load of 100%.
 pub type Strength = Int where 450 <= it <= 750
 
