@@ -1,7 +1,7 @@
 // What the tests of several subjects share.
+import ./books
 import ./games { Game, Month }
 import ./layout { Place, Plot }
-import ./varieties { Variety }
 
 // The tree with a label such as "E3". This uses none of the game's code for labels, so that it can
 // check that code.
@@ -15,9 +15,6 @@ pub fn limbs_of(tree: Str) -> List<Place> { [1, 2, 3].map(limb => place_of("{tre
 
 pub const b2_top = place_of("B2.3")
 
-// The text on one line, with one space between its words.
-pub fn unwrapped(text: Str) -> Text { text.words().list().join(" ") }
-
 // Lets the months pass, with no work done in them.
 pub fn advance_to(edit game: Game, year: Int, month: Month) {
   while game.year() != year or game.month != month { game.advance() }
@@ -30,13 +27,15 @@ pub fn game_at(seed: Int, year: Int, month: Month) -> Game {
   game
 }
 
-// The June in which grafts that were made in year 1 first flower.
-pub fn june_after_grafting(seed: Int, labels: [Str], variety: Variety) -> Game {
-  var game = Game(seed)
-  for label in labels {
-    game.work(place_of(label), :graft(variety)) catch :same_variety {}
-  }
+// The text on one line, with one space between its words.
+pub fn unwrapped(text: Str) -> Text { text.words().list().join(" ") }
 
-  advance_to(edit game, 2, :june)
-  game
+pub fn story_of(game: Game, place: Place, year: Int) -> Text {
+  unwrapped(books.look_up(game, :limbs([place], year)))
+}
+
+// The number that follows the first use of those words in a text.
+pub fn number_after(words: Str, text: Str) -> Int? {
+  rest = try text.cut_text(words).1
+  rest.cut(' ').0.replace(",", "").trim_suffix(".").to_int()
 }

@@ -1,6 +1,10 @@
 // Hands, candles and hedges, in that order, and then what holds for all three.
 import ./games { Month }
-import ./helpers { limbs_of, plot_of }
+import ./helpers { limbs_of, number_after, plot_of, story_of, unwrapped }
+import ./layout { Place, all_places }
+import ./news
+import ./orchards { Orchard }
+import ./random_play { play_at_random }
 import ./sessions { Session }
 import ./typing { earn_until, hear, idle_until, pence_and_hours, say }
 
@@ -171,6 +175,39 @@ test "a hedge saves nothing that was picked before the gale, which is told if Oc
   idle_until(edit session, 3, :june)
   told = hear(edit session, "thin 4; next september; pick all; next march")
   expect told.contains("The hedges saved nothing. == March, year 4")
+}
+
+// The next month, and what the orchard would have been by then with no candles or hedges.
+fn with_and_without_shelter(game: Game) -> (Game, Orchard) {
+  var later = game, bare = Orchard { trees: game.orchard.trees }
+  later.advance()
+  for edit tree in bare.trees { tree.has_candles = false }
+  if game.month is :march { return (later, bare.after_bloom(later.sky_so_far())) }
+
+  bare.drop_windfalls(later.sky_so_far())
+  (later, bare)
+}
+
+fn lost_to_weather(orchard: Orchard, place: Place) -> Int {
+  orchard.limb(place).tally.frosted + orchard.limb(place).tally.windfalls
+}
+
+test "what the news and stories say was saved is the loss without shelter, less the loss with it" {
+  _ = play_at_random(each(0..4), game => {
+    if game.month is not :march | :september { return }
+
+    (later, bare) = with_and_without_shelter(game)
+    words = if game.month is :march { "candles saved " } else { "hedge saved " }
+    var total = 0
+    for place in all_places {
+      saved = lost_to_weather(bare, place) - lost_to_weather(later.orchard, place)
+      expect saved >= 0
+      expect (number_after(words, story_of(later, place, game.year())) else 0) == saved
+      total += saved
+    }
+
+    expect (number_after(" saved ", unwrapped(news.of_month(later))) else 0) == total
+  })
 }
 
 test "a purchase that makes no sense says why, and changes nothing" {

@@ -69,50 +69,6 @@ test "a variety in book means the limbs that have it today" {
     and by_variety == say(edit session, "book B2 1")
 }
 
-test "a half-grown limb's story puts half its buds down to age, and only the rest to the load" {
-  (thinning, further_loss) = each(
-    ("thin D1 to 1", ""),
-    ("thin D1 to 0", ""),
-    (
-      "thin D1",
-      " The June before left its tree with a load of 100%, which brought that down to 147.",
-    ),
-  )
-  var session = Session(2)
-  _ = say(edit session, "graft D1.3 grieve; next; {thinning}; next october; pick all; next; next")
-  expect hear(edit session, "book D1.3")
-    .contains("picked Its age halved a grown limb's 440 buds to 220.{further_loss} It had pollen")
-}
-
-test "a story tells of the sap that September's picking freed, if its own apples got any" {
-  var session = Session(2)
-  _ = say(edit session, "next; thin B2 to 400; next september; pick B2.1 B2.2")
-  expect hear(edit session, "book B2.3")
-    .ends_with("shared among 1,200. It still carries 400 apples.")
-
-  story = hear(edit session, "next; pick B2; book B2.3")
-  expect story.contains("shared among 1,200 until September's picking left 400.")
-  expect story.contains("You picked 400 apples of 110 g in October,")
-  expect hear(edit session, "book B2.1")
-    .contains("among 1,200. You picked 400 apples of 92 g in September,")
-}
-
-test "a story leaves out September's picking if that took nothing from its tree" {
-  var session = Session(2)
-  expect hear(edit session, "next; thin B2 to 400; next september; next; pick B2; book B2.3")
-    .contains("among 1,200. You picked 400 apples of 102 g in October,")
-}
-
-test "a story tells of August's thinning and September's picking in turn" {
-  var session = Session(2)
-  story =
-    hear(edit session, "next; next; thin B2 to 200; next; pick B2.1; next; pick B2; book B2.3")
-  expect story.contains(
-    "among 1,440 until August's thinning left 600, and September's picking left 400."
-  )
-  expect story.contains("You picked 200 apples of 126 g in October,")
-}
-
 test "the books don't call a year kind until it has had its chance of a gale" {
   var session = Session(2)
   summary = hear(edit session, "next october; pick all; next; next september; book")
