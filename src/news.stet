@@ -1,5 +1,5 @@
 // What the player is told at the start of the game, of each month, and at the end.
-import ./books
+import ./books/summary
 import ./games { Game, good_year_kilos, good_years_to_restore }
 import ./hints { advice }
 import ./screens
@@ -105,5 +105,5 @@ fn ending(game: Game) -> Text {
     "The orchard was never restored. You leave with {pounds(game.pence)}."
   }
 
-  "== The lease is over ==\n\n{books.summary(game)}\n\n{verdict}"
+  "== The lease is over ==\n\n{summary.of_lease(game)}\n\n{verdict}"
 }
