@@ -2,7 +2,6 @@
 import random
 import ./games { Game }
 import ./helpers { unwrapped }
-import ./layout { Place, all_places }
 import ./orders
 import ./pollen_model { has_partner }
 import ./sessions { Session }

@@ -1,12 +1,12 @@
 // Carries out an order on many limbs, and reports what came of it.
 import ./commands { Order }
 import ./games { Game, Job, Refusal }
-import ./layout { Place, all_places }
+import ./grafts { PollenLosses, pollen_losses }
+import ./layout { Place }
 import ./orchards { Orchard }
 import ./rules/ledger
 import ./trees
 import ./varieties { Variety }
-import ./weather { Weather }
 import ./wording { columns, counted, kilos, listed, paragraph, pounds }
 
 // Takes the limbs in turn. One that's refused is skipped, and the report says why, unless that limb
@@ -58,54 +58,35 @@ fn job_for(order: Order, tree: trees.Tree) -> Job {
 }
 
 fn grafting_report(before: Orchard, game: Game, grafted: [Place], variety: Variety) -> Text {
-  grafts = if grafted.size == 1 { "graft" } else { "grafts" }
+  noun = if grafted.size == 1 { "graft" } else { "grafts" }
   outlook = if game.year() < games.lease_years {
     "to flower next year"
   } else {
-    "but the lease ends before the {grafts} can flower"
+    "but the lease ends before the {noun} can flower"
   }
 
   var report: List<Text> = ["Grafted {variety.title} onto {labels(grafted)}, {outlook}."]
-  report += pollen_warnings(before, game.orchard, grafted)
+  report += pollen_warnings(pollen_losses(before, game.orchard, grafted))
   paragraph(report.join(" "))
 }
 
-// A loss lasts if it would be there with every limb in full bloom, as `pollen` shows it. Otherwise
-// it's only that of this year's buds, as `look` shows it.
-fn pollen_warnings(before: Orchard, after: Orchard, grafted: [Place]) -> List<Text> {
-  (blooming_before, blooming_after) = (before.in_full_bloom(), after.in_full_bloom())
-  lonely = grafted.filter(place => not gets_pollen(blooming_after, place))
-  others = all_places.filter(place => not grafted.has(place))
-  lasting = others.filter(place => loses_pollen(blooming_before, blooming_after, place))
-  passing = others.filter(place => {
-    after.limb(place).tally.blossoms > 0
-      and not lasting.has(place)
-      and loses_pollen(before, after, place)
-  })
-
+fn pollen_warnings(losses: PollenLosses) -> List<Text> {
   var warnings = List<Text>()
-  if not lasting.is_empty() {
-    warnings.push("That leaves {trees_or_limbs(lasting)} with no pollen, and the loss lasts.")
+  if not losses.lasting.is_empty() {
+    names = trees_or_limbs(losses.lasting)
+    warnings.push("That leaves {names} with no pollen, and the loss lasts.")
   }
 
-  if not passing.is_empty() {
-    warnings.push("That leaves {trees_or_limbs(passing)} with no pollen for this year only.")
+  if not losses.this_year.is_empty() {
+    names = trees_or_limbs(losses.this_year)
+    warnings.push("That leaves {names} with no pollen for this year only.")
   }
 
-  if not lonely.is_empty() {
-    warnings.push("As things stand, no pollen will reach {labels(lonely)}.")
+  if not losses.lonely_grafts.is_empty() {
+    warnings.push("As things stand, no pollen will reach {labels(losses.lonely_grafts)}.")
   }
 
   warnings
-}
-
-// This assumes a fair spring, since a warning mustn't give away the frost.
-fn gets_pollen(orchard: Orchard, place: Place) -> Bool {
-  orchard.pollen_days(place.plot, orchard.limb(place).variety, Weather {}) > 0
-}
-
-fn loses_pollen(before: Orchard, after: Orchard, place: Place) -> Bool {
-  not gets_pollen(after, place) and gets_pollen(before, place)
 }
 
 fn labels(places: [Place]) -> Text { listed(places.map(place => place.label())) }
