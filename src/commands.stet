@@ -1,21 +1,12 @@
 // Reads a line that the player typed.
 import printf
-import ./games { Month, Purchase }
-import ./layout { Place, all_places, all_rows }
+import ./games { Month }
+import ./layout { Place, Plot, Row, all_places, all_rows }
 import ./orchards { Orchard }
+import ./orders { Order }
 import ./varieties { Count, Variety }
 
-// What to do to each chosen limb. Without `keep`, thinning aims at a comfortable load.
-pub type Order = graft(Variety) | thin(keep: Count?) | pick
-
-pub type Command =
-  | work(List<Place>, Order)
-  | buy(List<Purchase>)
-  | next(until: Month?)
-  | undo
-  | quit
-  | show(Screen)
-  | book(Chapter)
+pub type Command = order(Order) | next(until: Month?) | undo | quit | show(Screen) | book(Chapter)
 
 pub type Screen = help | map | look(List<Place>) | varieties | pollen(Variety?) | prices
 
@@ -31,12 +22,12 @@ pub fn parse(line: Str, orchard: Orchard) -> Command {
   verb = words.first() else fail Misread { message: "Type help for the commands." }
   rest = words[1..]
   match verb {
-    "graft" => parse_graft(rest, orchard)
-    "thin" => parse_thin(rest, orchard)
-    "pick" => :work(parse_limbs(rest, orchard), :pick)
-    "hire" => :buy(parse_hands(rest))
-    "candles" => :buy(parse_candles(rest, orchard))
-    "hedge" => :buy(parse_hedges(rest))
+    "graft" => :order(parse_graft(rest, orchard))
+    "thin" => :order(parse_thin(rest, orchard))
+    "pick" => :order(:pick(parse_limbs(rest, orchard)))
+    "hire" => :order(:hire(parse_hands(rest)))
+    "candles" => :order(:candles(parse_trees(rest, orchard)))
+    "hedge" => :order(:hedge(parse_rows(rest)))
     "next" | "n" => parse_next(rest)
     "undo" => alone(words, :undo)
     "quit" | "exit" => alone(words, :quit)
@@ -57,55 +48,55 @@ fn alone(words: [Str], take command: Command) -> Command {
   command
 }
 
-fn parse_graft(words: [Str], orchard: Orchard) -> Command {
+fn parse_graft(words: [Str], orchard: Orchard) -> Order {
   if words.size < 2 {
     fail Misread { message: "Say where and what, as in: graft B2.3 cox" }
   }
 
   variety = parse_variety(words[words.size - 1])
-  :work(parse_limbs(words[..words.size - 1], orchard), :graft(variety))
+  :graft(parse_limbs(words[..words.size - 1], orchard), variety)
 }
 
-fn parse_thin(words: [Str], orchard: Orchard) -> Command {
-  at = words.find("to") else return :work(parse_limbs(words, orchard), :thin(none))
+fn parse_thin(words: [Str], orchard: Orchard) -> Order {
+  at = words.find("to") else return :thin(parse_limbs(words, orchard), none)
   if words[at + 1..] is [word]
       and word.to_int() is some(number)
       and Count.of(number) is some(keep) {
-    return :work(parse_limbs(words[..at], orchard), :thin(keep))
+    return :thin(parse_limbs(words[..at], orchard), keep)
   }
 
   fail Misread { message: "Leave from 0 to 600 apples on each limb, as in: thin B2 to 150" }
 }
 
-fn parse_hands(words: [Str]) -> List<Purchase> {
-  if words.is_empty() { return [:hand] }
+fn parse_hands(words: [Str]) -> Size {
+  if words.is_empty() { return 1 }
   if words is [word] and word.to_int() is some(count) and 1 <= count <= games.most_hands {
-    return List.filled(count, Purchase.hand)
+    return count
   }
 
   fail Misread { message: "Hire from 1 to {games.most_hands} hands, as in: hire 2" }
 }
 
 // A tree is asked for once, however many of its limbs are named.
-fn parse_candles(words: [Str], orchard: Orchard) -> List<Purchase> {
-  var wanted = List<Purchase>()
-  for place in parse_limbs(words, orchard) { _ = wanted.push_unique(:candles(place.plot)) }
+fn parse_trees(words: [Str], orchard: Orchard) -> List<Plot> {
+  var wanted = List<Plot>()
+  for place in parse_limbs(words, orchard) { _ = wanted.push_unique(place.plot) }
   wanted
 }
 
-fn parse_hedges(words: [Str]) -> List<Purchase> {
+fn parse_rows(words: [Str]) -> List<Row> {
   if words.is_empty() {
     fail Misread { message: "Say which rows, from 1 to 4 or all, as in: hedge 1 2" }
   }
 
-  var wanted = List<Purchase>()
+  var wanted = List<Row>()
   for word in words {
     named = all_rows.filter(row => word == "all" or word == "{row + 1}")
     if named.is_empty() {
       fail Misread { message: "{quoted(word)} isn't a row. A hedge runs along row 1, 2, 3 or 4." }
     }
 
-    for row in named { _ = wanted.push_unique(:hedge(row)) }
+    for row in named { _ = wanted.push_unique(row) }
   }
 
   wanted

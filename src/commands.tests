@@ -6,9 +6,9 @@ fn labels(names: Str) -> Text {
   parse_limbs(names.words().list(), Orchard(1)).map(place => place.label()).join(" ")
 }
 
-expect typed("  Graft B2.3 COX ") == :work([b2_top], :graft(:cox))
-expect typed("thin b2.3") == :work([b2_top], :thin(none))
-expect typed("thin b2.3, b2.3 to 0") == :work([b2_top], :thin(0))
+expect typed("  Graft B2.3 COX ") == :order(:graft([b2_top], :cox))
+expect typed("thin b2.3") == :order(:thin([b2_top], none))
+expect typed("thin b2.3, b2.3 to 0") == :order(:thin([b2_top], 0))
 expect typed("next") == :next(none) and typed("n October") == :next(:october)
 
 test "limbs are named by tree, row, column, level or variety" {
@@ -66,6 +66,6 @@ expect typed("pollen") == :show(:pollen(none)) and typed("pollen Cox") == :show(
 expect typed("look") == :show(:map) and typed("look b2.3") == :show(:look([b2_top]))
 expect typed("book") == :book(:summary) and typed("book 3") == :book(:year(3))
 expect typed("book b2.3 3") == :book(:limbs([b2_top], 3))
-expect typed("hire") == :buy([:hand]) and typed("Hire 3") == :buy([:hand, :hand, :hand])
-expect typed("candles c4.2 b2 c4.1") == :buy([:candles(plot_of("C4")), :candles(plot_of("B2"))])
-expect typed("hedge 3, 3 ALL") == :buy([:hedge(2), :hedge(0), :hedge(1), :hedge(3)])
+expect typed("hire") == :order(:hire(1)) and typed("Hire 3") == :order(:hire(3))
+expect typed("candles c4.2 b2 c4.1") == :order(:candles([plot_of("C4"), plot_of("B2")]))
+expect typed("hedge 3, 3 ALL") == :order(:hedge([2, 0, 1, 3]))

@@ -87,7 +87,7 @@ fn limbs_left(plight: Str, reply: Str) -> List<Place> {
 // Grafts those limbs, and returns how many others lost their pollen for good, and for a year.
 fn expect_honest_graft(edit game: Game, places: [Place], variety: Variety) -> (Int, Int) {
   before = game.orchard
-  reply = unwrapped(orders.carry_out(edit game, places, :graft(variety)))
+  reply = unwrapped(orders.carry_out(edit game, :graft(places, variety)))
   after = game.orchard
   others = all_places.filter(place => after.limb(place) == before.limb(place))
 
@@ -127,8 +127,8 @@ test "a graft's reply tells of just the limbs that lose their last pollen, and f
       }
 
       // This pays for next year's grafts.
-      _ = orders.carry_out(edit game, all_places, :thin(none))
-      _ = orders.carry_out(edit game, all_places, :pick)
+      _ = orders.carry_out(edit game, :thin(all_places, none))
+      _ = orders.carry_out(edit game, :pick(all_places))
       game.advance()
     }
   }

@@ -44,11 +44,8 @@ test "the summer hint urges thinning only while some tree needs it" {
 // Whether a plain `thin` would take any apples from that tree.
 fn would_thin(game: Game, plot: layout.Plot) -> Bool {
   var tried = game
-  _ = orders.carry_out(
-    edit tried,
-    layout.all_places.filter(place => place.plot == plot),
-    :thin(none),
-  )
+  limbs = layout.all_places.filter(place => place.plot == plot)
+  _ = orders.carry_out(edit tried, :thin(limbs, none))
   tried != game
 }
 
@@ -79,7 +76,7 @@ test "summer's hints offer thinning and hands just when they have work to do" {
   var game = Game(each(0..8))
   while not game.is_over() {
     if game.month is :june | :august { expect_useful_summer_hint(game) }
-    _ = orders.carry_out(edit game, layout.all_places, :thin(none))
+    _ = orders.carry_out(edit game, :thin(layout.all_places, none))
     game.advance()
   }
 }

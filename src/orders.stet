@@ -1,132 +1,91 @@
-// Carries out an order on many limbs, and reports what came of it.
-import ./commands { Order }
-import ./games { Game, Job, Refusal }
-import ./grafts { PollenLosses, pollen_losses }
-import ./layout { Place }
+// Carries out an order, which is one kind of job or purchase over many limbs, hands, trees or rows.
+import ./games { Game, Job, Purchase, Refusal }
+import ./layout { Place, Plot, Row }
 import ./orchards { Orchard }
+import ./reports { Outcome }
 import ./rules/ledger
-import ./trees
-import ./varieties { Variety }
-import ./wording { columns, counted, kilos, listed, paragraph, pounds }
+import ./varieties { Count, Variety }
 
-// Takes the limbs in turn. One that's refused is skipped, and the report says why, unless that limb
-// just needed nothing done.
-pub fn carry_out(edit game: Game, places: [Place], order: Order) -> Text {
+pub type Order =
+  | graft(List<Place>, Variety)
+  | thin(List<Place>, keep: Count?)
+  | pick(List<Place>)
+  | hire(hands: Size)
+  | candles(List<Plot>)
+  | hedge(List<Row>)
+
+// Does as much of the order as can be done, and returns the report.
+pub fn carry_out(edit game: Game, order: Order) -> Text {
   claim ledger.is_same_month(old game, game), ledger.keeps_the_books(old game, game)
 
-  before = game.orchard
-  var done = List<Place>(), refusals = Map<Refusal, Int>()
-  for place in places {
-    game.work(place, job_for(order, before.trees[place.plot])) catch refusal {
-      refusals.increment(refusal)
+  match order {
+    :graft(places, variety) => graft(edit game, places, variety)
+    :thin(places, keep) => thin(edit game, places, keep)
+    :pick(places) => pick(edit game, places)
+    :hire(count) => hire(edit game, count)
+    :candles(plots) => reports.candles(try_each(edit game, plots, plot => :buy(:candles(plot))))
+    :hedge(rows) => reports.hedging(try_each(edit game, rows, row => :buy(:hedge(row))))
+  }
+}
+
+// The part of an order that the game either carries out or refuses.
+type Step = work(Place, Job) | buy(Purchase)
+
+// Takes the targets in turn, and skips any whose step is refused.
+fn try_each<T: Copy>(edit game: Game, targets: [T], step_for: fn(T) -> Step) -> Outcome<T> {
+  claim ledger.is_same_month(old game, game), ledger.keeps_the_books(old game, game)
+
+  pence_before = game.pence
+  var done = List<T>(), refused = Map<Refusal, List<T>>()
+  for target in targets {
+    take_step(edit game, step_for(target)) catch refusal {
+      refused.get_or_insert(refusal, []).push(target)
       continue
     }
 
-    done.push(place)
+    done.push(target)
   }
 
-  var report = List<Text>()
-  if not done.is_empty() {
-    report.push(match order {
-      :graft(variety) => grafting_report(before, game, done, variety)
-      :thin(_) => thinning_report(before, game.orchard)
-      :pick => picking_report(game.orchard, done)
-    })
-  }
-
-  if done.last() is some(place) and job_for(order, before.trees[place.plot]) is :thin(keep) {
-    left = game.orchard.limb(place).tally.hanging
-    if left > keep {
-      report.push("The hours ran out on {place.label()}, which still has {counted(left, "apple")}.")
-    }
-  }
-
-  for refusal, count in refusals {
-    if refusal is :nothing_to_thin | :nothing_to_pick and not done.is_empty() { continue }
-    report.push("Left {counted(count, "limb")} alone: {refusal.message}.")
-  }
-
-  report.join("\n")
+  Outcome { done, refused, cost: pence_before - game.pence }
 }
 
-fn job_for(order: Order, tree: trees.Tree) -> Job {
-  match order {
-    :graft(variety) => :graft(variety)
-    :thin(keep) => :thin(keep else tree.comfortable_share())
-    :pick => :pick
+fn take_step(edit game: Game, step: Step) {
+  match step {
+    :work(place, job) => game.work(place, job)
+    :buy(purchase) => game.buy(purchase)
   }
 }
 
-fn grafting_report(before: Orchard, game: Game, grafted: [Place], variety: Variety) -> Text {
-  noun = if grafted.size == 1 { "graft" } else { "grafts" }
-  outlook = if game.year() < games.lease_years {
-    "to flower next year"
-  } else {
-    "but the lease ends before the {noun} can flower"
-  }
-
-  var report: List<Text> = ["Grafted {variety.title} onto {labels(grafted)}, {outlook}."]
-  report += pollen_warnings(pollen_losses(before, game.orchard, grafted))
-  paragraph(report.join(" "))
+fn graft(edit game: Game, places: [Place], variety: Variety) -> Text {
+  before = game.orchard
+  outcome = try_each(edit game, places, place => :work(place, :graft(variety)))
+  reports.grafting(outcome, variety, before, game)
 }
 
-fn pollen_warnings(losses: PollenLosses) -> List<Text> {
-  var warnings = List<Text>()
-  if not losses.lasting.is_empty() {
-    names = trees_or_limbs(losses.lasting)
-    warnings.push("That leaves {names} with no pollen, and the loss lasts.")
-  }
+fn thin(edit game: Game, places: [Place], keep: Count?) -> Text {
+  before = game.orchard
+  outcome = try_each(edit game, places, place => :work(place, :thin(aim(before, place, keep))))
 
-  if not losses.this_year.is_empty() {
-    names = trees_or_limbs(losses.this_year)
-    warnings.push("That leaves {names} with no pollen for this year only.")
-  }
+  // Only the last limb that was thinned can have been cut short by the hours.
+  unfinished = outcome.done.last_items(1).first_where(place => {
+    game.orchard.limb(place).tally.hanging > aim(before, place, keep)
+  })
 
-  if not losses.lonely_grafts.is_empty() {
-    warnings.push("As things stand, no pollen will reach {labels(losses.lonely_grafts)}.")
-  }
-
-  warnings
+  reports.thinning(outcome, unfinished, before, game.orchard)
 }
 
-fn labels(places: [Place]) -> Text { listed(places.map(place => place.label())) }
-
-// A tree's name alone stands for all three of its limbs.
-fn trees_or_limbs(places: [Place]) -> Text {
-  var names = List<Text>()
-  for place in places {
-    is_whole = places.count(other => other.plot == place.plot) == layout.limbs_per_tree
-    _ = names.push_unique(if is_whole { layout.plot_name(place.plot) } else { place.label() })
-  }
-
-  listed(names)
+// How many apples to leave. With no number, it's the limb's share of a comfortable crop as its tree
+// stood before the order.
+fn aim(before: Orchard, place: Place, keep: Count?) -> Count {
+  keep else before.trees[place.plot].comfortable_share()
 }
 
-fn thinning_report(before: Orchard, after: Orchard) -> Text {
-  var rows: List<List<Text>> = [["Tree", "Thinned", "Load", "Next year's buds"]]
-  for plot, now in after.trees {
-    was = before.trees[plot]
-    if now == was { continue }
-    rows.push([
-      layout.plot_name(plot),
-      (was.hanging() - now.hanging()).with_commas(),
-      change(was.load_of(was.hanging()), now.load_of(now.hanging())),
-      change(was.load_of(was.all_next_buds()), now.load_of(now.all_next_buds())),
-    ])
-  }
-
-  columns(rows, "lr")
+fn pick(edit game: Game, places: [Place]) -> Text {
+  outcome = try_each(edit game, places, place => :work(place, :pick))
+  reports.picking(outcome, game.orchard)
 }
 
-fn change(from: Int, to: Int) -> Text {
-  if from == to { "still {to}%" } else { "{from}% -> {to}%" }
-}
-
-fn picking_report(orchard: Orchard, places: [Place]) -> Text {
-  sales = places.filter_map(place => orchard.limb(place).sale)
-  paragraph(
-    "Picked {kilos(sales.sum(sale => sale.grams()))} from {counted(sales.size, "limb")}, of which "
-      + "{kilos(sales.sum(sale => sale.good_grams()))} is fit to eat. It cleared "
-      + "{pounds(sales.sum(sale => sale.profit()))} after wages."
-  )
+fn hire(edit game: Game, count: Size) -> Text {
+  hands = List.filled(count, Purchase.hand)
+  reports.hiring(try_each(edit game, hands, hand => :buy(hand)))
 }

@@ -1,5 +1,5 @@
 // Hands, candles and hedges, in that order, and then what holds for all three.
-import ./games { Month }
+import ./games { Game, Month }
 import ./helpers { limbs_of, number_after, plot_of, story_of, unwrapped }
 import ./layout { Place, all_places }
 import ./news

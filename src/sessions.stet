@@ -1,11 +1,9 @@
 // One sitting at the game: each line that the player types gets one reply.
 import ./books
-import ./commands { Command, Order, Screen }
-import ./games { Game, Month, Purchase }
-import ./layout { Place }
+import ./commands { Command, Screen }
+import ./games { Game, Month }
 import ./news
-import ./orders
-import ./purchases
+import ./orders { Order }
 import ./rules/ledger
 import ./rules/undoing
 import ./screens
@@ -75,8 +73,7 @@ pub fn Session.respond(edit self, line: Str) -> Text {
   }
 
   match command {
-    :work(places, order) => @work(places, order)
-    :buy(wanted) => @buy(wanted)
+    :order(order) => @carry_out(order)
     :next(until) => @wait(until)
     :undo => @undo()
     :show(screen) => show(@game, screen)
@@ -101,26 +98,12 @@ fn show(game: Game, screen: Screen) -> Text {
   }
 }
 
-fn Session.work(edit self, places: [Place], order: Order) -> Text {
-  claim undoing.records_the_step(old @earlier, old @game, @earlier, @game)
-
-  var game = @game
-  report = orders.carry_out(edit game, places, order)
-  @move_to(game, report)
-}
-
-fn Session.buy(edit self, wanted: [Purchase]) -> Text {
-  claim undoing.records_the_step(old @earlier, old @game, @earlier, @game)
-
-  var game = @game
-  report = purchases.carry_out(edit game, wanted)
-  @move_to(game, report)
-}
-
 // A whole order is one step for undo, unless it changed nothing.
-fn Session.move_to(edit self, take game: Game, report: Str) -> Text {
-  proved require ledger.is_same_month(@game, game), ledger.keeps_the_books(@game, game)
+fn Session.carry_out(edit self, order: Order) -> Text {
+  claim undoing.records_the_step(old @earlier, old @game, @earlier, @game)
 
+  var game = @game
+  report = orders.carry_out(edit game, order)
   if game == @game { return report }
 
   @earlier.push(replace(edit @game, game))
