@@ -168,7 +168,7 @@ fn Game.sky(self) -> Weather { weather.of_year(@seed, @year()) }
 // The weather that has happened so far this year.
 pub fn Game.sky_so_far(self) -> Weather {
   match @month {
-    :march => Weather {}
+    :march => weather.fair_spring
     :june | :august | :september => Weather { ..@sky(), has_gale: false }
     :october => @sky()
   }

@@ -1,7 +1,7 @@
 // Which limbs an order for grafts leaves without pollen.
 import ./layout { Place, all_places }
 import ./orchards { Orchard }
-import ./weather { Weather }
+import ./weather { fair_spring }
 
 pub data PollenLosses {
   lasting: List<Place>,  // Other limbs that lose it even in a full bloom, as `pollen` shows it.
@@ -23,9 +23,8 @@ pub fn pollen_losses(before: Orchard, after: Orchard, grafted: [Place]) -> Polle
   PollenLosses { lasting, this_year, lonely_grafts }
 }
 
-// This assumes a fair spring, since a warning mustn't give away the frost.
 fn gets_pollen(orchard: Orchard, place: Place) -> Bool {
-  orchard.pollen_days(place.plot, orchard.limb(place).variety, Weather {}) > 0
+  orchard.pollen_days(place.plot, orchard.limb(place).variety, fair_spring) > 0
 }
 
 fn loses_pollen(before: Orchard, after: Orchard, place: Place) -> Bool {

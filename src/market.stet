@@ -27,7 +27,7 @@ pub fn Market.next_year(self, sky: Weather) -> Market {
   claim result.valley_crop == prices.valley_crop_after(@valley_crop, sky)
 
   blossom = max(100 - @valley_crop * 5 / 4, 15)
-  unfrozen = blossom * (100 - sky.frost_loss(:laxton, 2)) / 100
+  unfrozen = blossom * (100 - sky.frost_loss(:laxton, height: 2, has_candles: false)) / 100
   Market { valley_crop: unfrozen * sky.valley_set / 100 }
 }
 

@@ -20,11 +20,11 @@ test "table fruit pays even in a glut" (variety: Variety) {
 }
 
 test "the valley swings between glut and dearth" {
-  lean = glut.next_year(Weather {})
-  expect lean.valley_crop == 15 and lean.next_year(Weather {}).valley_crop == 82
+  lean = glut.next_year(weather.fair_spring)
+  expect lean.valley_crop == 15 and lean.next_year(weather.fair_spring).valley_crop == 82
 }
 
 test "a black frost empties the valley, and a glut follows" (market: Market) {
   frozen = market.next_year(Weather { frost: weather.black_frost })
-  expect frozen == famine and frozen.next_year(Weather {}) == glut
+  expect frozen == famine and frozen.next_year(weather.fair_spring) == glut
 }

@@ -160,7 +160,8 @@ fn Orchard.limb_after_bloom(self, plot: Plot, level: Level, sky: Weather) -> Lim
   place = Place { plot, level }
   cover = @pollen_cover(plot, limb.variety, sky)
   tally = Tally.after_bloom(limb.tally.blossoms, @frost_loss(place, sky), cover)
-  unsheltered = limb.tally.blossoms * sky.frost_loss(limb.variety, place.height()) / 100
+  unsheltered_loss = sky.frost_loss(limb.variety, place.height(), has_candles: false)
+  unsheltered = limb.tally.blossoms * unsheltered_loss / 100
   Limb { ..limb, tally, saved_by_candles: unsheltered - tally.frosted }
 }
 
@@ -222,10 +223,10 @@ pub fn Orchard.drop_windfalls(edit self, sky: Weather) {
       }
     }
 
-    loss = sky.gale_loss(place.height(), @hedge_by(place.plot) is :grown)
+    loss = sky.gale_loss(place.height(), has_hedge: @hedge_by(place.plot) is :grown)
     edit limb = @trees[place.plot].limbs[place.level]
     fallen = limb.tally.hanging * loss / 100
-    unsheltered = limb.tally.hanging * sky.gale_loss(place.height()) / 100
+    unsheltered = limb.tally.hanging * sky.gale_loss(place.height(), has_hedge: false) / 100
     limb.tally.remove(fallen, :windfall)
     limb.saved_by_hedge = unsheltered - fallen
   }

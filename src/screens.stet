@@ -5,7 +5,7 @@ import ./market
 import ./orchards { Hedge, Orchard }
 import ./trees { Tree }
 import ./varieties { Variety }
-import ./weather { Weather }
+import ./weather { fair_spring }
 import ./wording { columns, counted, paragraph, pounds }
 
 pub fn status(game: Game) -> Text {
@@ -96,7 +96,7 @@ fn limb_details(game: Game, place: Place) -> List<Text> {
   limb = game.orchard.limb(place)
   match game.month {
     :march => {
-      days = game.orchard.pollen_days(place.plot, limb.variety, Weather {})
+      days = game.orchard.pollen_days(place.plot, limb.variety, fair_spring)
       ["{limb.tally.blossoms}", "{days} of {limb.variety.bloom_days()}"]
     }
     :june | :august => {
@@ -144,7 +144,7 @@ pub fn pollen(orchard: Orchard, variety: Variety?) -> Text {
 fn worst_limb_cover(orchard: Orchard, plot: Plot) -> Int {
   var worst = 100
   for limb in orchard.trees[plot].limbs {
-    worst = min(worst, orchard.pollen_cover(plot, limb.variety, Weather {}))
+    worst = min(worst, orchard.pollen_cover(plot, limb.variety, fair_spring))
   }
 
   worst
@@ -156,7 +156,7 @@ fn best_graft_cover(orchard: Orchard, plot: Plot, scion: Variety) -> Int {
   for level in 0..layout.limbs_per_tree {
     var grafted = copy orchard
     grafted.trees[plot].graft(level, scion)
-    best = max(best, grafted.pollen_cover(plot, scion, Weather {}))
+    best = max(best, grafted.pollen_cover(plot, scion, fair_spring))
   }
 
   best
@@ -192,7 +192,7 @@ table swing(spent_at: Int) -> Str {
 
 pub fn prices(game: Game) -> Text {
   if game.month is :march {
-    fair = game.market.next_year(Weather {})
+    fair = game.market.next_year(fair_spring)
     return paragraph(
       "Prices are set once the blossom is over. The valley has the buds for {fair.valley_crop}% of a "
         + "full crop, so expect {fair.price_level()}% of the usual prices, or more after a poor spring."

@@ -96,7 +96,7 @@ test "the pollen map shows what the best graft on a tree really gets" {
       var later = copy orchard
       later.trees[plot_of("E1")].graft(level, scion)
       later.pass_winter()
-      best = max(best, later.pollen_cover(plot_of("E1"), scion, Weather {}))
+      best = max(best, later.pollen_cover(plot_of("E1"), scion, fair_spring))
     }
 
     expect pollen(orchard, scion).lines()[1].ends_with(" {best}%")

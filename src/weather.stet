@@ -18,6 +18,10 @@ pub data Weather {
   valley_set: Percent = 100,  // How much of the valley's blossom the bees get to.
 }
 
+// What's assumed wherever the game looks ahead to the bloom, since the year's real weather would
+// give away its frost.
+pub const fair_spring = Weather {}
+
 pub fn of_year(seed: Int, year: Int) -> Weather {
   var rng = random.stream(seed, year)
   has_gale = rng.below(5) < 2
@@ -49,12 +53,7 @@ fn common_frost(edit rng: random.Rng) -> Frost? {
 const candle_degrees = 2
 
 // The share of a limb's blossom that frost kills. Buds that haven't begun to open are safe.
-pub fn Weather.frost_loss(
-  self,
-  variety: Variety,
-  height: Height,
-  has_candles: Bool = false,
-) -> Percent {
+pub fn Weather.frost_loss(self, variety: Variety, height: Height, has_candles: Bool) -> Percent {
   claim if @frost == some(black_frost) { result == 100 }
 
   frost = @frost else return 0
@@ -64,7 +63,7 @@ pub fn Weather.frost_loss(
 }
 
 // The share of a limb's apples that blow down if they're left for October.
-pub fn Weather.gale_loss(self, height: Height, has_hedge: Bool = false) -> Percent {
+pub fn Weather.gale_loss(self, height: Height, has_hedge: Bool) -> Percent {
   usual = if @has_gale { 20 + 10 * height } else { 0 }
   if has_hedge { usual / 2 } else { usual }
 }

@@ -4,12 +4,13 @@ import ./helpers { game_at, plot_of }
 const chilly = Weather { frost: Frost { night: 9, degrees: 3 } }
 
 test "frost settles on the low limbs" {
-  expect [0, 1, 2, 3, 5].map(height => chilly.frost_loss(:cox, height)) == [75, 50, 25, 0, 0]
+  expect [0, 1, 2, 3, 5].map(height => chilly.frost_loss(:cox, height, has_candles: false))
+    == [75, 50, 25, 0, 0]
 }
 
 test "frost spares a variety that opens later, but not one that has finished" {
-  expect chilly.frost_loss(:laxton, 0) == 0
-  expect chilly.frost_loss(:russet, 0) == 75
+  expect chilly.frost_loss(:laxton, 0, has_candles: false) == 0
+  expect chilly.frost_loss(:russet, 0, has_candles: false) == 75
 }
 
 test "candles spare two more quarters, but not from the black frost" {
@@ -19,8 +20,8 @@ test "candles spare two more quarters, but not from the black frost" {
 
 test "a gale takes most from the high limbs" {
   windy = Weather { has_gale: true }
-  expect windy.gale_loss(0) == 20 and windy.gale_loss(5) == 70
-  expect chilly.gale_loss(5) == 0
+  expect windy.gale_loss(0, has_hedge: false) == 20 and windy.gale_loss(5, has_hedge: false) == 70
+  expect chilly.gale_loss(5, has_hedge: false) == 0
 }
 
 test "every game has one black frost, in year 3, 4 or 5" (seed: Int) {

@@ -4,7 +4,7 @@ import ../layout { Place }
 import ../market { Sale }
 import ../orchards { Orchard }
 import ../trees { Limb, Tree }
-import ../weather
+import ../weather { fair_spring }
 import ../wording { counted, kilos, listed, paragraph, pounds, saved }
 
 // `earlier` has the pages of all the years before this one.
@@ -81,9 +81,9 @@ fn flowering(page: Page, place: Place) -> List<Text> {
   lines
 }
 
+// A partner is a limb that would have served it in a full bloom with no frost, as `pollen` shows.
 fn why_no_pollen(orchard: Orchard, place: Place) -> Text {
-  partners =
-    orchard.in_full_bloom().donors(place.plot, orchard.limb(place).variety, weather.Weather {})
+  partners = orchard.in_full_bloom().donors(place.plot, orchard.limb(place).variety, fair_spring)
   budded = partners.filter(partner => orchard.limb(partner).tally.blossoms > 0)
   if budded.is_empty() { return "no variety that suits it flowered in reach" }
   "{donor_words(orchard, budded)} had too little live blossom for the bees"
