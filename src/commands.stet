@@ -4,7 +4,7 @@ import ./games { Month }
 import ./layout { Place, Plot, Row, all_places, all_rows }
 import ./orchards { Orchard }
 import ./orders { Order }
-import ./varieties { Count, Variety }
+import ./varieties { Count, Variety, most_per_limb }
 
 pub type Command = order(Order) | next(until: Month?) | undo | quit | show(Screen) | book(Chapter)
 
@@ -65,7 +65,9 @@ fn parse_thin(words: [Str], orchard: Orchard) -> Order {
     return :thin(parse_limbs(words[..at], orchard), keep)
   }
 
-  fail Misread { message: "Leave from 0 to 600 apples on each limb, as in: thin B2 to 150" }
+  fail Misread {
+    message: "Leave from 0 to {most_per_limb} apples on each limb, as in: thin B2 to 150",
+  }
 }
 
 fn parse_hands(words: [Str]) -> Size {

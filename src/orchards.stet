@@ -8,7 +8,7 @@ import ./rules/ledger
 import ./rules/pollen
 import ./rules/seasons
 import ./tallies { Tally }
-import ./trees { Limb, Tree }
+import ./trees { Limb, Strength, Tree }
 import ./varieties { Variety }
 import ./weather { Percent, Weather }
 
@@ -42,10 +42,19 @@ pub fn Orchard.new(seed: Int) -> Orchard {
   var rng = random.new(seed), planted = List<Tree>()
   for plot in 0..tree_count {
     variety = planting[layout.row_of(plot)][layout.column_of(plot)]
-    planted.push(Tree(variety, 30 * rng.between(17, 23)))
+    planted.push(Tree(variety, random_strength(edit rng)))
   }
 
   Orchard { trees: planted }
+}
+
+// An old tree has one of seven strengths, from 510 to 690 apples. Each divides evenly among three
+// limbs, and is about a third of what they'd set in a full bloom.
+const middling_strength = 600
+const strength_step = 30
+
+fn random_strength(edit rng: random.Rng) -> Strength {
+  middling_strength + strength_step * rng.between(-3, 3)
 }
 
 pub fn Orchard.limb(self, place: Place) -> Limb { @trees[place.plot].limbs[place.level] }
@@ -63,7 +72,7 @@ pub fn Orchard.total(self, measure: fn(Limb) -> Int) -> Int {
 // The tree with the heaviest load, of those that have more than a comfortable crop.
 pub fn Orchard.most_overloaded(self) -> Plot? {
   overloaded = all_plots.filter(plot => @trees[plot].hanging() > @trees[plot].strength)
-  overloaded.max_by(plot => @trees[plot].load_of(@trees[plot].hanging()))
+  overloaded.max_by(plot => @trees[plot].load())
 }
 
 pub fn Orchard.sales(self) -> List<Sale> {

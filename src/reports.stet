@@ -106,7 +106,7 @@ fn thinned_trees(before: Orchard, after: Orchard) -> Text {
     rows.push([
       layout.plot_name(plot),
       (was.hanging() - now.hanging()).with_commas(),
-      change(was.load_of(was.hanging()), now.load_of(now.hanging())),
+      change(was.load(), now.load()),
       change(was.load_of(was.all_next_buds()), now.load_of(now.all_next_buds())),
     ])
   }

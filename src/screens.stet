@@ -56,7 +56,7 @@ fn tree_cell(tree: Tree, month: games.Month) -> Text {
   detail = match month {
     :march => load_gauge(tree.load_of(tree.blossoms()))
     _ if tree.hanging() == 0 => "   -"
-    :june | :august => load_gauge(tree.load_of(tree.hanging()))
+    :june | :august => load_gauge(tree.load())
     :september | :october => {
       "{tree.apple_grams}g ".pad_start(5) + "+".repeat(Int(market.grade_of(tree.apple_grams)))
     }

@@ -2,7 +2,7 @@
 import ./layout { Level, limbs_per_tree }
 import ./market { Grams, Sale }
 import ./tallies { Tally }
-import ./varieties { Count, Variety }
+import ./varieties { Count, Variety, most_per_limb }
 
 // Even a spent limb makes this percentage of its buds.
 const fewest_buds_percent = 4
@@ -68,6 +68,9 @@ pub fn Tree.midsummer_crop(self) -> Int {
 // That many apples, as a percentage of a comfortable crop.
 pub fn Tree.load_of(self, apples: Int) -> Int { apples * 100 / @strength }
 
+// The load of the apples that are hanging now.
+pub fn Tree.load(self) -> Int { @load_of(@hanging()) }
+
 // Saws off a limb, with its buds, and sets a scion on the stump.
 pub fn Tree.graft(edit self, level: Level, variety: Variety) {
   @limbs[level] = Limb { variety, growth: :scion, tally: Tally(0) }
@@ -82,9 +85,10 @@ pub fn Tree.swell(edit self, spell: Spell) {
   @apple_grams += spell.sap * @strength / (@strength + @hanging())
 }
 
-// The most apples that can be left on each limb without taking the tree past a load of 100%.
+// The most apples that can be left on each limb without taking the tree past a load of 100%. If
+// it's comfortable already, that's as many as any limb can hold.
 pub fn Tree.comfortable_share(self) -> Count {
-  var share: Count = 600
+  var share: Count = most_per_limb
   while @limbs.sum(limb => min(limb.tally.hanging, share)) > @strength { share -= 1 }
   share
 }

@@ -15,7 +15,7 @@ fn loads(variety: Variety, thinning: tallies.Fate?) -> List<Int> {
   var tree = Tree(variety, 600), seen = List<Int>()
   for _ in 0..6 {
     tree.set_every_blossom()
-    seen.push(tree.load_of(tree.hanging()))
+    seen.push(tree.load())
     if thinning is some(fate) {
       share = tree.comfortable_share()
       for edit limb in tree.limbs { limb.tally.remove(max(limb.tally.hanging - share, 0), fate) }

@@ -48,10 +48,7 @@ test "undo takes back a next that was typed too soon, in time for the buds" {
   expect session.game.hours == 62
 }
 
-fn Session.load_on_b2(self) -> Int {
-  tree = @game.orchard.trees[plot_of("B2")]
-  tree.load_of(tree.hanging())
-}
+fn Session.load_on_b2(self) -> Int { @game.orchard.trees[plot_of("B2")].load() }
 
 test "undo returns to a month as it was left, and goes on through its orders" {
   var session = Session(2)

@@ -4,8 +4,11 @@
 // A day in May, when all blossom opens.
 pub type Day = Int where 1 <= it <= 31
 
+// No variety makes more buds on a limb than this.
+pub const most_per_limb = 600
+
 // A number of buds, blossoms or apples on one limb. One bud makes at most one apple.
-pub type Count = Int where 0 <= it <= 600
+pub type Count = Int where 0 <= it <= most_per_limb
 
 // `full_buds` is what a grown limb makes after a year of rest. `spent_at` is the load on its tree,
 // in percent, at which it makes almost none, so a low one swings hard. `pence` is the price of a
