@@ -16,7 +16,7 @@ pub data Outcome<T> {
 fn report<T>(
   outcome: Outcome<T>,
   done_words: fn([T]) -> Text,
-  left_words: fn([T]) -> Text,
+  left_words: fn([T], Refusal) -> Text,
 ) -> Text {
   did_some = not outcome.done.is_empty()
   var lines = List<Text>()
@@ -24,16 +24,23 @@ fn report<T>(
   for refusal, left in outcome.refused {
     // A limb that just needed nothing done is news only if no other was worked.
     if did_some and refusal is :nothing_to_thin | :nothing_to_pick { continue }
-    lines.push(paragraph("Left {left_words(left)}: {refusal.message}."))
+    lines.push(left_words(left, refusal))
   }
 
   lines.join("\n")
 }
 
-fn limbs_alone(places: [Place]) -> Text { "{counted(places.size, "limb")} alone" }
+fn limbs_left(places: [Place], refusal: Refusal) -> Text {
+  "Left {counted(places.size, "limb")} alone: {refusal.message}."
+}
+
+// Trees and rows are named and not counted, so this can take more than a line.
+fn sites_left(names: Str, refusal: Refusal) -> Text {
+  paragraph("Left {names} alone: {refusal.message}.")
+}
 
 pub fn grafting(outcome: Outcome<Place>, variety: Variety, before: Orchard, game: Game) -> Text {
-  report(outcome, grafted => graft_words(grafted, variety, before, game), limbs_alone)
+  report(outcome, grafted => graft_words(grafted, variety, before, game), limbs_left)
 }
 
 fn graft_words(grafted: [Place], variety: Variety, before: Orchard, game: Game) -> Text {
@@ -88,7 +95,7 @@ pub fn thinning(
   before: Orchard,
   after: Orchard,
 ) -> Text {
-  report(outcome, _ => thinning_words(unfinished, before, after), limbs_alone)
+  report(outcome, _ => thinning_words(unfinished, before, after), limbs_left)
 }
 
 fn thinning_words(unfinished: Place?, before: Orchard, after: Orchard) -> Text {
@@ -119,7 +126,7 @@ fn change(from: Int, to: Int) -> Text {
 }
 
 pub fn picking(outcome: Outcome<Place>, orchard: Orchard) -> Text {
-  report(outcome, picked => sales_words(orchard, picked), limbs_alone)
+  report(outcome, picked => sales_words(orchard, picked), limbs_left)
 }
 
 fn sales_words(orchard: Orchard, places: [Place]) -> Text {
@@ -138,7 +145,7 @@ pub fn hiring(outcome: Outcome<Purchase>) -> Text {
       "Hired {counted(hired.size, "hand")} for {pounds(outcome.cost)}, which adds "
         + "{hired.size * games.hand_hours} hours to this month."
     ),
-    left => "{counted(left.size, "hand")} unhired",
+    (left, refusal) => "Left {counted(left.size, "hand")} unhired: {refusal.message}.",
   )
 }
 
@@ -146,7 +153,7 @@ pub fn candles(outcome: Outcome<Plot>) -> Text {
   report(
     outcome,
     plots => paragraph("Set candles under {tree_names(plots)} for {pounds(outcome.cost)}."),
-    left => "{tree_names(left)} alone",
+    (left, refusal) => sites_left(tree_names(left), refusal),
   )
 }
 
@@ -159,7 +166,7 @@ pub fn hedging(outcome: Outcome<Row>) -> Text {
       "Hedged {row_names(rows)} for {pounds(outcome.cost)}, "
         + "to give shelter from the year after next."
     ),
-    left => "{row_names(left)} alone",
+    (left, refusal) => sites_left(row_names(left), refusal),
   )
 }
 
