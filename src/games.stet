@@ -211,12 +211,11 @@ pub fn Game.work(edit self, place: Place, job: Job) {
   claim if succeeds { jobs.is_carried_out(old self, self, place, job) }
   claim never panics
 
-  // Work touches only the limb that was named, and never makes fruit.
+  // `is_carried_out` speaks only of the named limb, the hours and the cash, so the claims below are
+  // the rules for the rest of the game. Work touches no other limb.
   claim every other: Place {
     other == place or @orchard.limb(other) == (old @orchard).limb(other)
   }
-
-  claim @orchard.limb(place).tally.fruit_set() <= (old @orchard).limb(place).tally.fruit_set()
 
   // It takes no time, so it can't move the prices, the finished pages or the apples' weight.
   claim @seed == old @seed, @month == old @month, @market == old @market, @pages == old @pages
@@ -225,27 +224,11 @@ pub fn Game.work(edit self, place: Place, job: Job) {
       and @orchard.trees[plot].apple_grams == (old @orchard).trees[plot].apple_grams
   }
 
-  // Only a graft changes a limb's variety.
-  claim if succeeds {
-    @orchard.limb(place).variety
-      == if job is :graft(scion) { scion } else { (old @orchard).limb(place).variety }
-  }
-
-  // After June, it's too late to do anything for next year's buds.
+  // After June, it's too late to do anything for next year's buds. The claims above add up to this,
+  // but it's the spec's own rule, and stays so that a slip in one of them can't lose it.
   claim if @month is not :march | :june {
     every plot: Plot {
       @orchard.trees[plot].has_same_spring_as((old @orchard).trees[plot])
-    }
-  }
-
-  // Cash moves only for a graft, or by a sale that's made at the price on offer and written down.
-  claim if succeeds {
-    match job {
-      :graft(_) => @pence == old @pence - graft_pence
-      :thin(_) => @pence == old @pence
-      :pick => @orchard.limb(place).sale is some(sale)
-        and sale == (old self).offer(place)
-        and @pence == old @pence + sale.profit()
     }
   }
 
@@ -374,10 +357,9 @@ pub fn Game.advance(edit self) {
   claim @seed == old @seed, @pence == old @pence
   claim @spent == if old @month is :october { Spending {} } else { old @spent }
   claim @month == seasons.month_after(old @month), @hours == seasons.hours_in(@month)
-  claim seasons.has_passed(old @month, (old self).sky(), old @orchard, @orchard)
 
-  // Waiting sells nothing.
-  claim if ledger.has_no_sales(old @orchard) { ledger.has_no_sales(@orchard) }
+  // This is the rule for the bloom, the sap, the gale and the winter.
+  claim seasons.has_passed(old @month, (old self).sky(), old @orchard, @orchard)
 
   // Hands leave when the month ends, and only winter changes candles and hedges.
   claim @hands == 0
@@ -404,27 +386,12 @@ pub fn Game.advance(edit self) {
     @pages == old @pages
   }
 
-  // Fruit sets only in the bloom, and what's settled in June stands until the next spring.
-  claim if old @month is :march {
-    every plot: Plot, level: Level {
-      (old @orchard).may_bloom_into(
-        plot,
-        level,
-        (old self).sky(),
-        @orchard.trees[plot].limbs[level],
-      )
-    }
-  }
-
+  // What's settled in June stands until the next spring. `has_passed` leads to this without saying
+  // it. It stays as the other half of the spec's rule on `work`, that late thinning restores no
+  // buds.
   claim if old @month is :june | :august | :september {
     every plot: Plot {
       @orchard.trees[plot].has_same_spring_as((old @orchard).trees[plot])
-    }
-  }
-
-  claim if old @month is :october {
-    every plot: Plot {
-      @orchard.trees[plot] == (old @orchard).trees[plot].next_spring()
     }
   }
 

@@ -113,6 +113,8 @@ fn Orchard.gives_pollen(
 pub fn Orchard.pollen_days(self, plot: Plot, variety: Variety, sky: Weather) -> Int {
   claim 0 <= result <= variety.bloom_days()
   claim result == pollen.days_with_pollen(self, plot, variety, sky)
+
+  // The count implies this, but it's the spec's own rule, and stays as a check on the count.
   claim (result > 0) == pollen.has_partner(self, plot, variety, sky)
 
   var days = 0
@@ -202,7 +204,6 @@ pub fn Orchard.after_bloom(self, sky: Weather) -> Orchard {
 }
 
 pub fn Orchard.swell(edit self, spell: trees.Spell) {
-  claim every plot: Plot { @trees[plot].has_same_spring_as((old @trees)[plot]) }
   claim every plot: Plot { @trees[plot].limbs == (old @trees)[plot].limbs }
   claim every plot: Plot {
     seasons.has_drunk((old @trees)[plot], @trees[plot], spell.sap)
@@ -214,6 +215,7 @@ pub fn Orchard.swell(edit self, spell: trees.Spell) {
 }
 
 pub fn Orchard.drop_windfalls(edit self, sky: Weather) {
+  // These are steps toward `Game.advance`. Only the first says that a tree keeps its strength.
   claim every plot: Plot { @trees[plot].has_same_spring_as((old @trees)[plot]) }
   claim every plot: Plot { @trees[plot].apple_grams == (old @trees)[plot].apple_grams }
   claim every plot: Plot, level: Level {

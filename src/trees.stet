@@ -108,6 +108,7 @@ fn buds_after_load(variety: Variety, load: Size) -> Count {
 }
 
 pub fn Tree.next_spring(self) -> Tree {
+  // `seasons.has_passed` calls this function, so it can't check it. This claim does.
   claim every level: Level {
     result.limbs[level].variety == @limbs[level].variety
       and result.limbs[level].tally.blossoms == @next_buds(level)
