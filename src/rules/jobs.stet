@@ -1,6 +1,4 @@
-// When a job is allowed, and what it does. Like the other modules in this folder, this one is only
-// for claims. It repeats the numbers and tests that the game uses, so that a slip in the game's
-// can't change the rule too.
+// When a job is allowed, and what it does.
 import ../games { Game, Job, Month, Refusal }
 import ../layout { Place }
 import ../market { Sale }
