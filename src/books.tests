@@ -1,6 +1,5 @@
 import ./books/samples { three_years }
-import ./helpers { advance_to, b2_top }
-import ./layout { all_places }
+import ./helpers { advance_to, b2_top, limbs_of }
 import ./random_play { play_at_random }
 import ./sessions { Session }
 import ./typing { say }
@@ -35,10 +34,11 @@ test "grafting a limb doesn't rewrite its past" {
 }
 
 test "a finished year reads the same for the rest of the game" {
+  places = limbs_of("A2") + limbs_of("B2") + limbs_of("C2")
   var first_printed = List<Text>()
   _ = play_at_random(each(0..2), game => {
     for year in 1..game.year() {
-      printed = look_up(game, :year(year)) + look_up(game, :limbs(all_places[15..24], year))
+      printed = look_up(game, :year(year)) + look_up(game, :limbs(places, year))
       if year > first_printed.size { first_printed.push(printed) }
       expect printed == first_printed[year - 1]
     }

@@ -33,6 +33,7 @@ type Step = work(Place, Job) | buy(Purchase)
 
 // Takes the targets in turn, and skips any whose step is refused.
 fn try_each<T: Copy>(edit game: Game, targets: [T], step_for: fn(T) -> Step) -> Outcome<T> {
+  // This is a step toward the same claim on `carry_out`.
   claim ledger.is_same_month(old game, game), ledger.keeps_the_books(old game, game)
 
   pence_before = game.pence
@@ -67,11 +68,10 @@ fn thin(edit game: Game, places: [Place], keep: Count?) -> Text {
   outcome = try_each(edit game, places, place => :work(place, :thin(aim(before, place, keep))))
 
   // Only the last limb that was thinned can have been cut short by the hours.
-  unfinished = outcome.done.last_items(1).first_where(place => {
-    game.orchard.limb(place).tally.hanging > aim(before, place, keep)
-  })
-
-  reports.thinning(outcome, unfinished, before, game.orchard)
+  last = outcome.done.last()
+  ran_out =
+    last is some(place) and game.orchard.limb(place).tally.hanging > aim(before, place, keep)
+  reports.thinning(outcome, if ran_out { last } else { none }, before, game.orchard)
 }
 
 // How many apples to leave. With no number, it's the limb's share of a comfortable crop as its tree
