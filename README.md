@@ -1,14 +1,53 @@
 # The Grafted Orchard
 
-A game for the terminal, played a line at a time. You have a twelve-year lease on twenty old apple
-trees that bear far too much one year and almost nothing the next. Restore them by picking 1,300 kg
-of eating apples four years running. The cash that you leave with is your score.
+This is a game for the terminal, played a line at a time. You have a twelve-year lease on twenty old
+apple trees that bear far too much one year and almost nothing the next. You tame that swing by
+grafting new varieties onto their limbs and thinning their fruit. The orchard is restored once you've
+picked 1,300 kg of eating apples four years running, and the cash that you leave with is your score.
+
+## A first year
+
+Build the game with Stet, and start it:
 
     stet build
-    tmp/main             # a new orchard
-    tmp/main --seed 2    # the same seed always gives the same trees and weather
+    tmp/main --seed 2
 
-## A year in the orchard
+The same seed always gives the same trees and weather. Leave out `--seed` for a new orchard.
+
+The trees run from A1 to E4, and each has three limbs, so B2.1 is the bottom limb of B2 and B2.3 is
+its top. Type these lines to graft in March, thin in June and August, and pick in October:
+
+    varieties
+    pollen
+    graft D1.3 A2.3 grieve
+    next
+    thin B2 C2 B3 C3
+    next
+    thin all
+    next october
+    pick all
+    next
+    book B2.3 A1.1
+
+That brings you to the second March with £398.50. The last line asks the harvest books why two limbs
+gave what they did, and they answer:
+
+    B2.3, Laxton, year 1: 31.5 kg picked
+      It had 600 of a grown limb's 600 buds, after the tree's year of rest.
+      It had pollen on 8 of its 10 days, from Miller (C1, B3). So 480 set, and 120
+      didn't.
+      You thinned 270 in June.
+      The tree's sap suits 630 apples, and was shared among 630.
+      You picked 210 apples of 150 g in October, sold as fancy fruit at 63p a kilo
+      for £19.84, less £2.10 in wages.
+
+    A1.1, Laxton, year 1: 0.0 kg picked
+      It had 600 of a grown limb's 600 buds, after the tree's year of rest.
+      None set, as no variety that suits it flowered in reach on May 10-19.
+
+`help` lists every command, and `quit` ends the game.
+
+## How to play
 
 | Month | Your work | What to weigh |
 |-|-|-|
@@ -19,12 +58,16 @@ of eating apples four years running. The cash that you leave with is your score.
 
 What you spend comes off your score:
 
-| Command | Price | What you get |
+| Command | Price | What it does |
 |-|-|-|
-| `graft LIMBS VARIETY` | £30 and 5 hours a limb | A new variety, which first flowers next year. |
-| `hire [N]` | £150 for a month's first hand, £300 for its second and £450 for its third | 40 more hours from each, for that month alone. |
-| `candles LIMBS` | £10 a tree | That spring's frost is 2°C milder on the whole tree. They're spent even if no frost comes, and do nothing against the black frost. |
+| `graft LIMBS VARIETY` | £30 and 5 hours a limb | The limb gets a new variety, which first flowers next year. |
+| `hire [N]` | £150 for a month's first hand, £300 for its second and £450 for its third | Each hand adds 40 hours, for that month alone. |
+| `candles LIMBS` | £10 a tree | That spring's frost is 2°C milder on the whole tree. They're spent even if no frost comes, and do nothing against the black frost, which kills the whole crop once in every game. |
 | `hedge ROWS` | £120 and 5 hours a row | From the year after next, a gale takes half its usual share in that row. Year 10 is the last for planting. |
+
+The varieties' names are real, but their numbers are made for the game.
+
+### Finer points
 
 A graft's reply warns you if it leaves other limbs with no pollen. It says whether that's for this
 year only, as `look` shows it, or lasts, as `pollen` does. The graft is made all the same, and you
@@ -41,28 +84,10 @@ here, and so on. So from August or September you can go back to the June that yo
 that leaves or skips March, September or October is final, since by then you've seen whether a frost
 or a gale came, or the year's page in the books is finished.
 
-Here is a first year to type in. `help` lists every command.
-
-    varieties
-    pollen
-    graft D1.3 A2.3 grieve
-    next
-    thin B2 C2 B3 C3
-    next
-    thin all
-    next october
-    pick all
-    next
-    book B2.3 A1.1
-
-The harvest books then explain each limb:
-
-    A1.1, Laxton, year 1: 0.0 kg picked
-      It had 600 of a grown limb's 600 buds, after the tree's year of rest.
-      None set, as no variety that suits it flowered in reach on May 10-19.
-
 A variety in `book`, as in `book cox 3`, means the limbs that have it today, whatever they had in that
 year.
+
+### Keeping a game
 
 The game saves nothing, but a seed and your moves replay it exactly. This keeps them in a file, and
 carries on where you stopped. Leave with Ctrl-D, and not with `quit`.
@@ -71,8 +96,6 @@ carries on where you stopped. Leave with Ctrl-D, and not with `quit`.
 
 A file of moves must end in a newline, and replays exactly only in the version of the game that it was
 played in.
-
-The varieties' names are real, but their numbers are made for the game.
 
 ## What's proved
 
@@ -154,21 +177,39 @@ its dice for the weather, and its formula for the exact number of buds, within t
 
 ## What's only tested
 
-- That a typed line becomes the right jobs on the right limbs, trees or rows, how far `thin` goes
-  without a number, how far `next` skips, and which lines count as `undo`.
-- That looking at a screen or the books changes nothing, and so leaves nothing to undo.
-- The reason that `undo` gives when it can't go back, and October's warning about hanging fruit.
-- All that the screens and books print, including which trees they name as a limb's pollinators, and
-  the totals that were spent and saved.
-- That the reasons in a limb's story account for its buds and its apples' weight.
-- Which limbs a graft's reply says are left without pollen, and when a hint offers thinning or hands.
-- That a game with no hands, candles or hedges has the crops and cash that it had before they were
-  for sale.
-- A year's weight of eating apples, and when the orchard counts as restored.
-- How often frosts and gales come, that the weather stays hidden until it has happened, and that the
-  trees don't foretell it.
-- That thinning in June tames the swing over several years. Simple computer players check that the
-  game can be won, and that it nearly always takes both grafting and timely thinning.
+Tests check each of these, but no proof does.
+
+- A typed line becomes the right jobs on the right limbs, trees or rows. That includes how far `thin`
+  goes without a number, how far `next` skips, and which lines count as `undo`.
+- Looking at a screen or the books changes nothing, and so leaves nothing to undo.
+- `undo` gives the right reason when it can't go back, and October warns you of hanging fruit.
+- The screens and books print the right things, including which trees they name as a limb's
+  pollinators, and the totals that were spent and saved.
+- The reasons in a limb's story account for its buds and its apples' weight.
+- A graft's reply names the limbs that it leaves without pollen, and a hint offers thinning or hands
+  only when a tree needs them.
+- A year's weight of eating apples is added up rightly, and the orchard counts as restored after four
+  good years running.
+- Frosts and gales come as often as they should. The weather stays hidden until it has happened, and
+  the trees don't foretell it.
+- Thinning in June tames the swing over several years. Simple computer players check that the game can
+  be won, and that it nearly always takes both grafting and timely thinning.
+- On four seeds, players who buy no hands, candles or hedges get exactly the crops and cash that the
+  tests have on record.
 
 The code that reads your commands and prints the replies isn't proved free of crashes. A number out
 of range there would stop the game.
+
+## Working on the code
+
+`stet prove --thorough` checks the proofs, and `stet test --thorough --scripts` runs the tests.
+SPEC.md is the owner's brief. NOTES.md has the rules that must always hold, and the smaller ones that
+aren't given here.
+
+In src/, sessions.stet answers each line, once commands.stet has read it. orders.stet carries out an
+order on the game in games.stet, and reports.stet says what came of it. The screens, news, hints and
+books only read the game. [src/rules/](src/rules/README.md) has the rules that the proofs go by.
+
+Each subject's tests are in one file, such as undo.tests or books/stories.tests. They share
+helpers.tests, typing.tests, random_play.tests, pollen_model.tests and books/samples.tests.
+test/run.sh plays whole leases in the built program.

@@ -68,7 +68,7 @@ test "the orchard is restored by its first four harvests in a row of 1,300 kg" {
   expect game.restored_in() == marks.find_bytes("++++").map(at => at + 4)
 }
 
-// These figures are from the game as it was before hands, candles and hedges were for sale.
+// These figures are on record so that hands, candles and hedges can't touch a game that has none.
 test "a player who buys only grafts has the same crops and cash as ever" {
   played = [0, 2, 8, 13].map(seed => thorough.play(seed))
   expect played.map(game => (game.pages.sum(page => page.good_kilos()), game.pence))

@@ -33,3 +33,38 @@ test "the seed that's printed replays the game" with scenarios {
 test "a wrong option is refused" with scenarios {
   with_game(() => { expect run_command("--seed pear").exit_code == 2 })
 }
+
+test "the README's first year runs as it's shown" with scenarios {
+  with_game(() => {
+    moves = """
+      varieties
+      pollen
+      graft D1.3 A2.3 grieve
+      next
+      thin B2 C2 B3 C3
+      next
+      thin all
+      next october
+      pick all
+      next
+      book B2.3 A1.1
+      """
+    stories = """
+      B2.3, Laxton, year 1: 31.5 kg picked
+        It had 600 of a grown limb's 600 buds, after the tree's year of rest.
+        It had pollen on 8 of its 10 days, from Miller (C1, B3). So 480 set, and 120
+        didn't.
+        You thinned 270 in June.
+        The tree's sap suits 630 apples, and was shared among 630.
+        You picked 210 apples of 150 g in October, sold as fancy fruit at 63p a kilo
+        for £19.84, less £2.10 in wages.
+
+      A1.1, Laxton, year 1: 0.0 kg picked
+        It had 600 of a grown limb's 600 buds, after the tree's year of rest.
+        None set, as no variety that suits it flowered in reach on May 10-19.
+      """
+    printed = run_command("--seed 2", input: moves).stdout
+    expect printed.contains("== March, year 2 of 12: £398.50,")
+    expect printed.ends_with("\n\n{stories}\n\n")
+  })
+}
