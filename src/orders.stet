@@ -40,7 +40,9 @@ fn try_each<T: Copy>(edit game: Game, targets: [T], step_for: fn(T) -> Step) -> 
   var done = List<T>(), refused = Map<Refusal, List<T>>()
   for target in targets {
     take_step(edit game, step_for(target)) catch refusal {
-      refused.get_or_insert(refusal, []).push(target)
+      edit left = refused.get_or_insert(refusal, [])
+      if left.is_empty() { left.reserve(targets.size) }  // One reason often stops them all.
+      left.push(target)
       continue
     }
 
